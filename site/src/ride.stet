@@ -1,0 +1,104 @@
+// The rules of a ride: steering, rolling, jolts, acrobats and the fall. They use whole numbers and
+// a fixed tick, so a ride goes the same way on every screen.
+import ./crossing { Crossing, Miss, perfect }
+import ./ring { Length, Radius, Ring, humps_per_lap, inner_curb, rail, side }
+
+pub const ticks_per_second = 250
+
+// The tower falls when its wobble reaches this.
+pub const breaking_point = 100_000
+
+// The acrobats forgive this much wobble each time that a corner drops into its dip.
+pub const forgiveness = 2500
+
+// Speeds are in lengths per tick.
+const first_speed = 68
+const speed_gain_per_lap = 4
+pub const top_speed = 100
+
+pub table Steer | steps: Int {
+  inward        | -1
+  straight      | 0
+  outward       | 1
+}
+
+pub type Ride {
+  pub readonly ring: Ring,
+  pub readonly radius: Radius,
+  // This counts the humps that are behind the front wheel.
+  pub readonly humps: Int = 0,
+  // Of those, this counts the ones that ended with a corner in the dip.
+  pub readonly silky_humps: Int = 0,
+  // A hump's length is settled by the radius at which the front wheel rolls onto it.
+  pub readonly crossing: Crossing = perfect,
+  pub readonly progress: Int = 0,
+  pub readonly wobble: Int = 0,
+}
+  claim 0 <= @silky_humps <= @humps
+  claim 0 <= @progress <= @crossing.length
+  claim 0 <= @wobble <= breaking_point
+
+pub fn Ride.new(take ring: Ring) -> Ride {
+  radius = ring.line_at(0)
+  Ride { ring, radius }
+}
+
+// One acrobat joins after each lap.
+pub fn Ride.acrobats(self) -> Int { @humps / humps_per_lap }
+
+pub fn Ride.has_fallen(self) -> Bool { @wobble == breaking_point }
+
+// How long a hump ahead will be, if the bicycle steers no further. The next hump is 1 ahead.
+pub fn Ride.length_ahead(self, ahead: Int) -> Length { @ring.hump_length(@humps + ahead, @radius) }
+
+// How the next hump will end, if the bicycle steers no further. It's the first that can be changed.
+pub fn Ride.aim(self) -> Miss { crossing.aim(@crossing.exit, @length_ahead(1)) }
+
+pub fn jolt(miss: Miss, acrobats: Int) -> Int { miss.abs() * (2 + acrobats) }
+
+fn Ride.speed(self) -> Int {
+  min(first_speed + @acrobats() * speed_gain_per_lap, top_speed)
+}
+
+pub fn Ride.tick(edit self, steer: Steer) {
+  // The tower only wobbles more when a corner has missed its dip.
+  claim if @wobble > old @wobble { old @crossing.exit != 0 }
+
+  // Acrobats arrive one at a time, and only as a lap ends.
+  claim if @humps > old @humps and @humps % humps_per_lap == 0 {
+    @acrobats() == old @acrobats() + 1
+  } else {
+    @acrobats() == old @acrobats()
+  }
+
+  // A fall is final.
+  claim if old @has_fallen() { identical(self, old self) }
+
+  if @has_fallen() { return }
+  @radius = (@radius + steer.steps).clamp(inner_curb, rail)
+  past_dip = @progress + @speed() - @crossing.length
+  @progress = @crossing.length + min(past_dip, 0)
+  if past_dip < 0 { return }
+
+  @land_corner()
+  if not @has_fallen() { @enter_next_hump(past_dip) }
+}
+
+fn Ride.land_corner(edit self) {
+  change = if @crossing.exit == 0 { -forgiveness } else { jolt(@crossing.exit, @acrobats()) }
+  @wobble = (@wobble + change).clamp(0, breaking_point)
+}
+
+fn Ride.enter_next_hump(edit self, progress: Int) {
+  require 0 <= progress < top_speed
+
+  next = Crossing(@crossing.exit, @length_ahead(1))
+  @humps += 1
+  if next.entry == 0 { @silky_humps += 1 }
+  @crossing = next
+  @progress = progress
+}
+
+pub proof fn each_acrobat_magnifies_a_jolt(miss: Miss, acrobats: u32) {
+  claim if miss != 0 { jolt(miss, Int(acrobats) + 1) > jolt(miss, acrobats) > 0 }
+}

@@ -1,0 +1,48 @@
+fn ride_for(edit ride: Ride, ticks: Int, steer: Steer) {
+  for _ in 0..ticks { ride.tick(steer) }
+}
+
+// The next tick brings this ride's corner down.
+fn about_to_land(humps: Int, miss: Miss, wobble: Int) -> Ride {
+  landing = Crossing { ..perfect, exit: miss }
+  Ride { ..Ride(Ring(1)), humps, crossing: landing, progress: side - 1, wobble }
+}
+
+test "steering moves a step each tick, and stops at the curb and the rail" {
+  var ride = Ride(Ring(1))
+  start = ride.radius
+  ride_for(edit ride, 30, :outward)
+  ride_for(edit ride, 30, :straight)
+  expect ride.radius == start + 30
+  ride_for(edit ride, 700, :outward)
+  expect ride.radius == 1400
+  ride_for(edit ride, 900, :inward)
+  expect ride.radius == 600
+}
+
+test "the same miss shakes a taller tower more" {
+  (humps, wobble) = each((5, 2000), (37, 3000), (165, 7000))
+  var ride = about_to_land(humps, each(1000, -1000), 0)
+  ride.tick(:straight)
+  expect (ride.wobble, ride.humps, ride.silky_humps) == (wobble, humps + 1, 0)
+}
+
+test "a corner in its dip calms the tower" {
+  var ride = about_to_land(5, 0, 10_000)
+  ride.tick(:straight)
+  expect (ride.wobble, ride.humps, ride.silky_humps) == (7500, 6, 1)
+}
+
+test "a lap earns an acrobat, unless its last dip brings the tower down" {
+  var steady = about_to_land(31, 1000, 97_999), shaky = about_to_land(31, 1000, 98_000)
+  steady.tick(:straight)
+  shaky.tick(:straight)
+  expect steady.acrobats() == 1 and not steady.has_fallen()
+  expect shaky.acrobats() == 0 and shaky.has_fallen()
+}
+
+test "a rider who holds one course falls within two laps" (number: ring.RingNumber, steer: Steer) {
+  var ride = Ride(Ring(number))
+  while not ride.has_fallen() and ride.acrobats() < 2 { ride.tick(steer) }
+  expect ride.has_fallen()
+}
