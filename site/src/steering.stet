@@ -1,0 +1,39 @@
+// Which way to steer, and the proof that every ring's smooth line can be steered.
+import ./crossing { Crossing, catch_width, perfect }
+import ./ride { Ride, Steer, top_speed }
+import ./ring { Ring, humps_per_lap, side }
+
+// The advice that the player is given.
+pub fn cue(ride: Ride) -> Steer {
+  spec miss = Crossing(ride.crossing.exit, ride.length_ahead(1)).exit
+  claim (result == :inward) == (miss > 0) and (result == :outward) == (miss < 0)
+
+  if ride.aim() > catch_width { return :inward }
+  if ride.aim() < -catch_width { return :outward }
+  :straight
+}
+
+// How a rider who knew the ring by heart would steer.
+pub fn follow_line(ride: Ride) -> Steer {
+  line = ride.ring.line_at(ride.humps + 1)
+  if ride.radius > line { return :inward }
+  if ride.radius < line { return :outward }
+  :straight
+}
+
+// The wheel is in step on a matching hump, the tower is still, and there is time to steer to the
+// next hump's line, even at top speed.
+spec fn is_on_line(ride: Ride) -> Bool {
+  next_hump = (ride.humps + 1) % humps_per_lap
+  steps_to_go = (ride.ring.line_at(next_hump) - ride.radius).abs()
+  ride.crossing == perfect and ride.wobble == 0 and steps_to_go * top_speed <= side - ride.progress
+}
+
+// Together, these two say that `follow_line` keeps a ride perfect for ever, in any ring.
+pub proof fn starts_on_line(ring: Ring) { claim is_on_line(Ride(ring)) }
+
+pub fn tick_along_line(edit ride: Ride) {
+  claim if is_on_line(old ride) { is_on_line(ride) }
+
+  ride.tick(follow_line(ride))
+}
