@@ -1,0 +1,48 @@
+// One performance: a ride that runs in real time, with what the pictures need to remember of it.
+import ./crossing { Crossing, perfect }
+import ./ride { Ride, Steer, ticks_per_second }
+import ./ring { Ring, RingNumber }
+import ./road { Road, humps_in_sight }
+import ./steering
+
+const tick_ms = 1000.0 / F64(ticks_per_second)
+
+// The understudy knows the ring by heart, and rides while the player is away.
+pub type Rider = understudy | player(Steer)
+
+pub type Act {
+  pub readonly ride: Ride,
+  behind: List<Crossing> = List.filled(humps_in_sight, perfect),
+  ticks: Int = 0,
+  spare_ms: F64 = 0.0,
+}
+
+pub fn Act.new(number: RingNumber) -> Act { Act { ride: Ride(Ring(number)) } }
+
+pub fn Act.road(self) -> Road { Road(@behind, @ride) }
+
+pub fn Act.seconds(self) -> F64 { F64(@ticks) / F64(ticks_per_second) }
+
+pub fn Act.advance(edit self, ms: F64, rider: Rider) {
+  @spare_ms += ms
+  while @spare_ms >= tick_ms and not @ride.has_fallen() {
+    @spare_ms -= tick_ms
+    @tick(rider)
+  }
+}
+
+fn Act.tick(edit self, rider: Rider) {
+  (humps, under_wheel) = (@ride.humps, @ride.crossing)
+  match rider {
+    :understudy => steering.tick_along_line(edit @ride)
+    :player(steer) => @ride.tick(steer)
+  }
+
+  @ticks += 1
+  if @ride.humps > humps { @remember(under_wheel) }
+}
+
+fn Act.remember(edit self, passed: Crossing) {
+  _ = @behind.remove(0)
+  @behind.push(passed)
+}

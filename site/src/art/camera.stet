@@ -1,0 +1,28 @@
+// Every picture is drawn with y pointing up, in units of its own.
+import browser
+import ../point { Point }
+import ./ink { Pen }
+
+// The part of the scene that a picture shows.
+pub data Camera { left: F64, right: F64, bottom: F64, top: F64 }
+
+pub fn Camera.new(middle: F64, bottom: F64, height: F64, aspect: F64) -> Camera {
+  half_width = height * aspect / 2.0
+  Camera { left: middle - half_width, right: middle + half_width, bottom, top: bottom + height }
+}
+
+pub fn Camera.width(self) -> F64 { @right - @left }
+
+pub fn Camera.height(self) -> F64 { @top - @bottom }
+
+pub fn aspect_of(pen: Pen) -> F64 { F64(pen.canvas.width) / F64(pen.canvas.height) }
+
+// Makes what the camera sees fill the pen's canvas.
+pub fn Camera.aim(self, pen: Pen) {
+  scale = F64(pen.canvas.height) / @height()
+  pen.set_transform(scale, 0.0, 0.0, -scale, -@left * scale, @top * scale)
+}
+
+pub fn Camera.band(self, pen: Pen, bottom: F64, top: F64, color: Str) {
+  ink.box(pen, Point(@left, bottom), Point(@right, top), color)
+}

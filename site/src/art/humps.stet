@@ -1,0 +1,79 @@
+// The road, as if the ring were cut open along the bicycle's path.
+import ../crossing
+import ../point { Point, mix }
+import ../road { Hump, Road, level }
+import ./camera { Camera }
+import ./ink { Pen, black, gold, maroon, paper, red, straw }
+import ./tent { horizon }
+
+const depth = 0.16
+
+pub fn draw(pen: Pen, camera: Camera, road: Road) {
+  draw_spokes(pen, camera, road)
+  camera.band(pen, camera.bottom, 0.0, black)
+  for hump in road.humps {
+    if hump.right() > camera.left and hump.left < camera.right { draw_hump(pen, hump) }
+  }
+}
+
+// Each hump runs back toward the middle of the ring, and narrows as it goes.
+fn draw_spokes(pen: Pen, camera: Camera, road: Road) {
+  camera.band(pen, 0.0, horizon, paper)
+  hub = Point((camera.left + camera.right) / 2.0, horizon)
+  for hump in road.humps {
+    if hump.number % 2 == 0 {
+      ink.shape(pen, [hub, Point(hump.left, 0.0), Point(hump.right(), 0.0)], straw)
+    }
+  }
+}
+
+// The outline lies inside the hump, so that the wheel is seen to touch just where it does.
+fn draw_hump(pen: Pen, hump: Hump) {
+  ink.shape(pen, profile(hump, 0.0), black)
+  ink.shape(pen, profile(hump, 0.03), if crossing.fits(hump.crossing.length) { gold } else { red })
+  if hump.right() <= 0.0 { draw_verdict(pen, hump) }
+}
+
+fn profile(hump: Hump, inset: F64) -> List<Point> {
+  steps = 20
+  (left, right) = (hump.left + inset / 3.0, hump.right() - inset / 3.0)
+  top = List.filled_by(steps + 1, step => {
+    x = mix(left, right, F64(step) / F64(steps))
+    Point(x, hump.height_at(x) - inset)
+  })
+
+  top + [Point(right, -depth), Point(left, -depth)]
+}
+
+// Under each dip that the front wheel has passed, this says how its corner came down.
+fn draw_verdict(pen: Pen, hump: Hump) {
+  spot = Point(hump.right(), -0.31)
+  miss = hump.crossing.exit.abs()
+  if miss == 0 {
+    ink.shape(pen, ink.star(spot, 0.09), gold)
+  } else {
+    ink.words(pen, noise(miss), spot, 0.12 + F64(miss) / 40_000.0, 0.52, paper)
+  }
+}
+
+table noise(miss: Int) -> Str {
+  0..=999     => "clink"
+  1000..=1999 => "clunk!"
+  else        => "CLONK!"
+}
+
+// A ruled line shows dead level, and the ribbon over it is the path that the axles really took.
+pub fn draw_axle_path(pen: Pen, camera: Camera, road: Road) {
+  ink.line(pen, [Point(camera.left, level), Point(camera.right, level)], 0.01, maroon)
+  steps = 10
+  for hump in road.humps {
+    if hump.right() < camera.left or hump.left >= 0.0 { continue }
+    end = min(hump.right(), 0.0)
+    path = List.filled_by(steps + 1, step => {
+      road.wheel_at(mix(hump.left, end, F64(step) / F64(steps))).axle
+    })
+
+    is_in_step = hump.crossing.entry == 0 and hump.crossing.exit == 0
+    ink.line(pen, path, 0.045, if is_in_step { gold } else { red })
+  }
+}
