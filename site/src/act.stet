@@ -1,11 +1,15 @@
 // One performance: a ride that runs in real time, with what the pictures need to remember of it.
 import ./crossing { Crossing, perfect }
-import ./ride { Ride, Steer, ticks_per_second }
+import ./figure { Figure }
+import ./ride { Ride, Steer, breaking_point, ticks_per_second }
 import ./ring { Ring, RingNumber }
 import ./road { Road, humps_in_sight }
 import ./steering
+import ./tower { Sway }
 
 const tick_ms = 1000.0 / F64(ticks_per_second)
+
+const sway_change_per_tick = 150
 
 // The understudy knows the ring by heart, and rides while the player is away.
 pub type Rider = understudy | player(Steer)
@@ -13,6 +17,8 @@ pub type Rider = understudy | player(Steer)
 pub type Act {
   pub readonly ride: Ride,
   behind: List<Crossing> = List.filled(humps_in_sight, perfect),
+  // This follows the ride's wobble, but without its jumps.
+  sway: Int = 0,
   ticks: Int = 0,
   spare_ms: F64 = 0.0,
 }
@@ -22,6 +28,11 @@ pub fn Act.new(number: RingNumber) -> Act { Act { ride: Ride(Ring(number)) } }
 pub fn Act.road(self) -> Road { Road(@behind, @ride) }
 
 pub fn Act.seconds(self) -> F64 { F64(@ticks) / F64(ticks_per_second) }
+
+pub fn Act.figures(self) -> List<Figure> {
+  sway = Sway { strength: F64(@sway) / F64(breaking_point), seconds: @seconds() }
+  tower.stack(@ride, @road(), sway)
+}
 
 pub fn Act.advance(edit self, ms: F64, rider: Rider) {
   @spare_ms += ms
@@ -39,6 +50,7 @@ fn Act.tick(edit self, rider: Rider) {
   }
 
   @ticks += 1
+  @sway += (@ride.wobble - @sway).clamp(-sway_change_per_tick, sway_change_per_tick)
   if @ride.humps > humps { @remember(under_wheel) }
 }
 

@@ -4,6 +4,8 @@ pub fn Point.new(x: F64, y: F64) -> Point { Point { x, y } }
 
 pub fn Point.plus(self, other: Point) -> Point { Point(@x + other.x, @y + other.y) }
 
+pub fn Point.minus(self, other: Point) -> Point { Point(@x - other.x, @y - other.y) }
+
 pub fn Point.times(self, factor: F64) -> Point { Point(@x * factor, @y * factor) }
 
 pub fn Point.toward(self, other: Point, share: F64) -> Point {

@@ -48,6 +48,8 @@ pub fn Ride.acrobats(self) -> Int { @humps / humps_per_lap }
 
 pub fn Ride.has_fallen(self) -> Bool { @wobble == breaking_point }
 
+pub fn Ride.share_of_hump(self) -> F64 { F64(@progress) / F64(@crossing.length) }
+
 // How long a hump ahead will be, if the bicycle steers no further. The next hump is 1 ahead.
 pub fn Ride.length_ahead(self, ahead: Int) -> Length { @ring.hump_length(@humps + ahead, @radius) }
 

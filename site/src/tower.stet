@@ -1,0 +1,59 @@
+// The rider and the acrobats, stacked on the bicycle.
+import math { tau }
+import ./bicycle { Bicycle, handlebar, saddle }
+import ./figure { Figure }
+import ./point { Point }
+import ./ride { Ride }
+import ./ring { humps_per_lap }
+import ./road { Road, level }
+
+// A new acrobat is in the air for this many humps.
+const leap_humps = 2.0
+
+// `strength` runs from 0, for a tower that is still, to 1 as it falls.
+pub data Sway { strength: F64, seconds: F64 }
+
+fn Sway.lean_at(self, story: Int) -> F64 {
+  0.42 * @strength * (@seconds * 5.0 - F64(story) * 0.55).sin()
+}
+
+// Gives the figures from the rider up.
+pub fn stack(ride: Ride, road: Road, sway: Sway) -> List<Figure> {
+  bicycle = Bicycle(road)
+  pedals = [bicycle.pedal(false), bicycle.pedal(true)]
+  lean = bicycle.tilt() + sway.lean_at(0) / 2.0
+  var figures: List<Figure> = [
+    figure.riding(bicycle.place(saddle), lean, bicycle.place(handlebar), pedals),
+  ]
+
+  for story in 1..=ride.acrobats() {
+    acrobat = balance(story, figures[story - 1].perch(), road, sway)
+    figures.push(if story == ride.acrobats() { leap(acrobat, leap_share(ride)) } else { acrobat })
+  }
+
+  for edit performer in figures { performer.is_alarmed = sway.strength > 0.4 }
+
+  figures
+}
+
+// A jolt takes time to climb the tower, and grows as it goes.
+fn balance(story: Int, perch: Point, road: Road, sway: Sway) -> Figure {
+  earlier = Bicycle(road, front_x: -min(0.09 * F64(story), 3.0))
+  heave = earlier.middle().y - level
+  jolt = (earlier.tilt() + 0.3 * heave) * (1.0 + 0.4 * F64(story))
+  lean = (jolt + sway.lean_at(story)).clamp(-0.7, 0.7)
+  figure.standing(story, perch.plus(Point(0.0, 0.3 * max(heave, 0.0))), lean, 2.0 * lean)
+}
+
+// How much of the newest acrobat's leap is over.
+pub fn leap_share(ride: Ride) -> F64 {
+  into_lap = F64(ride.humps % humps_per_lap) + ride.share_of_hump()
+  min(into_lap / leap_humps, 1.0)
+}
+
+// An acrobat somersaults in from the wings.
+fn leap(landed: Figure, share: F64) -> Figure {
+  to_go = 1.0 - share
+  offset = Point(7.0 * to_go * to_go + to_go, 3.0 * to_go - 4.5 * to_go * to_go)
+  Figure { ..landed, hips: landed.hips.plus(offset), lean: landed.lean + 2.0 * tau * to_go * to_go }
+}
