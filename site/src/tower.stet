@@ -45,8 +45,13 @@ fn balance(story: Int, perch: Point, road: Road, sway: Sway) -> Figure {
   figure.standing(story, perch.plus(Point(0.0, 0.3 * max(heave, 0.0))), lean, 2.0 * lean)
 }
 
+// The number of acrobats, rising smoothly as each one leaps, for a camera to follow.
+pub fn height(ride: Ride) -> F64 {
+  max(F64(ride.acrobats()) - (1.0 - leap_share(ride)).powi(2), 0.0)
+}
+
 // How much of the newest acrobat's leap is over.
-pub fn leap_share(ride: Ride) -> F64 {
+fn leap_share(ride: Ride) -> F64 {
   into_lap = F64(ride.humps % humps_per_lap) + ride.share_of_hump()
   min(into_lap / leap_humps, 1.0)
 }

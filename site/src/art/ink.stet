@@ -66,6 +66,11 @@ pub fn outlined_shape(pen: Pen, points: [Point], color: Str) {
   shape(pen, points, color)
 }
 
+// Completes a symmetrical outline from its right half.
+pub fn mirrored(half: [Point]) -> List<Point> {
+  half + half.reversed().map(spot => Point(-spot.x, spot.y))
+}
+
 pub fn star(center: Point, radius: F64, tips: Int = 5, waist: F64 = 0.42) -> List<Point> {
   List.filled_by(2 * tips, index => {
     reach = if index % 2 == 0 { radius } else { radius * waist }
