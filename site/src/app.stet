@@ -1,29 +1,52 @@
-import browser
-import ./act { Act }
-import ./art/side_view
+// The Great Square Wheel Ride.
+import ./controls
+import ./handlebars { Handlebars }
+import ./pictures { Picture }
+import ./show
 
-var act = Act(1)
-
-fn animate(canvas: HTMLCanvasElement) {
-  pen = canvas.get_context("2d") else return
-  var last_frame = await Window.next_frame()
-  loop {
-    now = await Window.next_frame()
-    @act.advance(min(now - last_frame, 100.0), :understudy)
-    last_frame = now
-    side_view.draw(pen, @act)
-  }
+fn press_key(event: KeyEvent) {
+  if not show.is_under_way or event.ctrl or event.alt or event.meta { return }
+  way = controls.steer_for_key(event.code) else return
+  event.prevent_default()
+  controls.hold(:keyboard(event.code), way)
 }
 
 view Page() {
-  <main>
-    <canvas
-      id="side-view"
-      width="900"
-      height="560"
-      role="img"
-      aria-label="The bicycle, from the side"
-      on.mount={await animate(element)}
-    ></canvas>
+  <main
+    class="light"
+    on.keydown={press_key(event)}
+    on.keyup={controls.release(:keyboard(event.code))}
+  >
+    <header class="billing"><h1>"The Great Square Wheel Ride"</h1></header>
+    <Picture angle={:side}/>
+    <Handlebars/>
+    match show.phase {
+      :waiting | :fallen => <Welcome/>
+      :paused => <Intermission/>
+      else => {}
+    }
   </main>
+}
+
+view Welcome() {
+  <section class="placard">
+    <h2>"Ladies and gentlemen!"</h2>
+    <p>
+      "A square wheel glides when each hump is just as long as its side. "
+      "Ours are short near the middle, and long at the rail."
+    </p>
+    <p>
+      <strong>"Swing in and out with ← and →, and keep the diamond on the gold. "</strong>
+      "Every lap earns an acrobat."
+    </p>
+    <button class="primary" autofocus on.click={show.start()}>"Ride!"</button>
+  </section>
+}
+
+view Intermission() {
+  <section class="placard">
+    <h2>"Intermission"</h2>
+    <p>"Nobody move."</p>
+    <button class="primary" autofocus on.click={show.resume()}>"On with the show"</button>
+  </section>
 }

@@ -1,8 +1,66 @@
-import test_tabs { TestColor, css, open_tab, wait }
+import test_tabs { BrowserTab, css, wait }
+import ./art/ink
+import ./helpers { ink_at, needle, open_show, set_off, text_of }
 
-test "the understudy rides over gold humps" with test_tabs {
-  tab = open_tab("/")
-  wait(1s)
-  expect tab.color_at(css("#side-view"), 300.0, 503.0)
-    == TestColor { r: 240, g: 171, b: 24, a: 255 }
+with test_tabs
+
+// The inks at the foot of the humps under the bicycle.
+fn hump_inks(tab: BrowserTab) -> List<Text> {
+  [0.45, 0.5, 0.55].map(x => ink_at(tab, ".side-view canvas", x, 0.9))
+}
+
+test "the understudy rides over gold humps until the player is ready" {
+  tab = open_show()
+  wait(3s)
+  expect hump_inks(tab).has(ink.gold) and not hump_inks(tab).has(ink.red)
+  expect tab.is_focused("Ride!")
+}
+
+test "straying turns the humps red, and the gauge says to swing the other way" {
+  (key, end, cue) = each(("right", 100.0, "← Swing in!"), ("a", 0.0, "Swing out! →"))
+  tab = open_show()
+  set_off(tab)
+  tab.key_down(key)
+  wait(3s)
+  expect needle(tab) == end and text_of(tab, ".cue") == cue
+  expect hump_inks(tab).has(ink.red) and not hump_inks(tab).has(ink.gold)
+}
+
+test "the latest key steers, and the earlier one takes over when it's let go" {
+  tab = open_show()
+  set_off(tab)
+  tab.key_down("left")
+  tab.key_down("right")
+  expect text_of(tab, ".held") == "Out"
+  tab.key_up("right")
+  expect text_of(tab, ".held") == "In"
+  tab.key_up("left")
+  expect text_of(tab, ".held") == ""
+}
+
+test "a finger steers until it lifts, even off the button, or is interrupted" {
+  tab = open_show()
+  set_off(tab)
+  tab.finger_down("Swing out", 20.0, 20.0)
+  tab.finger_move("Swing out", 20.0, -200.0)
+  wait(2s)
+  expect needle(tab) > 75.0
+  if each(true, false) { tab.finger_up() } else { tab.cancel_touch() }
+  expect tab.count(css(".held")) == 0
+}
+
+test "leaving the tab pauses the ride and lets go of the keys" {
+  tab = open_show()
+  set_off(tab)
+  tab.key_down("right")
+  wait(500ms)
+  tab.hide()
+  tab.show()
+  before = needle(tab)
+  wait(2s)
+  expect needle(tab) == before and tab.count(css(".held")) == 0
+  tab.click("On with the show")
+  expect text_of(tab, ".cue") == "Ready…"
+  wait(2s)
+  expect needle(tab) != before
 }

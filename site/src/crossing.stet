@@ -35,6 +35,8 @@ pub fn Crossing.new(entry: Miss, length: Length) -> Crossing {
   Crossing { length, entry, exit: if miss.abs() <= catch_width { 0 } else { miss } }
 }
 
+pub fn Crossing.is_in_step(self) -> Bool { @entry == 0 and @exit == 0 }
+
 // Where the corner at the end of a hump comes down, before the dip has had its chance to catch it.
 pub fn aim(entry: Miss, length: Length) -> Miss {
   (entry + length - side).clamp(-worst_miss, worst_miss)

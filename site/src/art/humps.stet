@@ -73,7 +73,6 @@ pub fn draw_axle_path(pen: Pen, camera: Camera, road: Road) {
       road.wheel_at(mix(hump.left, end, F64(step) / F64(steps))).axle
     })
 
-    is_in_step = hump.crossing.entry == 0 and hump.crossing.exit == 0
-    ink.line(pen, path, 0.045, if is_in_step { gold } else { red })
+    ink.line(pen, path, 0.045, if hump.crossing.is_in_step() { gold } else { red })
   }
 }

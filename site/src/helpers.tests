@@ -1,0 +1,29 @@
+// Steps and readings that the page tests share.
+import test_tabs { BrowserTab, css, open_tab, wait }
+
+pub fn open_show(address: Str = "/?ring=1") -> BrowserTab {
+  tab = open_tab(address)
+  tab.set_frame_rate(10)
+  tab
+}
+
+// Starts a ride, and waits until the bicycle is about to move.
+pub fn set_off(tab: BrowserTab) {
+  tab.click("Ride!")
+  wait(1s)
+}
+
+pub fn text_of(tab: BrowserTab, selector: Str) -> Text { tab.texts(css(selector)).join(" | ") }
+
+// Where the gauge's needle is, from 0 at the left to 100 at the right.
+pub fn needle(tab: BrowserTab) -> F64 {
+  style = tab.attribute(css(".needle"), "style") else panic("the needle has no style")
+  style.replace("left:", "").cut('%').0.trim().to_float() else panic("can't read {style}")
+}
+
+// The ink at a point of a canvas, where `x` and `y` are shares of its width and height.
+pub fn ink_at(tab: BrowserTab, selector: Str, x: F64, y: F64) -> Text {
+  box = tab.bounding_box(css(selector))
+  color = tab.color_at(css(selector), x * box.width, y * box.height)
+  "#{color.r.hex(2)}{color.g.hex(2)}{color.b.hex(2)}"
+}

@@ -1,0 +1,35 @@
+// The canvases, which follow the act from frame to frame.
+import browser
+import ./art/side_view
+import ./show
+
+pub table Angle | label: Str {
+  side          | "The bicycle on the humps, from the side"
+}
+
+pub view Picture(angle: Angle) {
+  <div class="picture {angle.name}-view">
+    <canvas role="img" aria-label={angle.label} on.mount={await animate(element, angle)}></canvas>
+  </div>
+}
+
+fn animate(canvas: HTMLCanvasElement, angle: Angle) {
+  pen = canvas.get_context("2d") else return
+  loop {
+    match_screen(canvas)
+    match angle {
+      :side => side_view.draw(pen, show.act)
+    }
+
+    _ = await Window.next_frame()
+  }
+}
+
+// Gives the canvas as many pixels as it covers, up to two for each of the page's.
+fn match_screen(canvas: HTMLCanvasElement) {
+  density = min(window.device_pixel_ratio, 2.0)
+  width = (F64(canvas.client_width) * density).to_int_clamped(1, 8192)
+  height = (F64(canvas.client_height) * density).to_int_clamped(1, 8192)
+  if canvas.width != width { canvas.width = width }
+  if canvas.height != height { canvas.height = height }
+}

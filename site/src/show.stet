@@ -1,0 +1,59 @@
+// The running order of the show, and the act that is in the ring.
+import ./act { Act }
+import ./controls
+
+// `poised` is a moment's grace before the bicycle moves, in which to find the keys.
+pub type Phase = waiting | poised | riding | paused | fallen
+
+// After a stall, the ride loses time rather than leap ahead of the player.
+const longest_frame_ms = 100.0
+
+pub var phase = Phase.waiting
+pub var act = Act(1)
+
+pub live is_under_way = @phase is :poised | :riding
+
+pub fn start() {
+  @act = Act(@act.ride.ring.number)
+  @phase = :poised
+}
+
+pub fn pause() {
+  if @is_under_way { @phase = :paused }
+}
+
+pub fn resume() {
+  if @phase == :paused { @phase = :poised }
+}
+
+task count_in {
+  run while @phase == :poised
+
+  await sleep(1s)
+  @phase = :riding
+}
+
+task perform {
+  run while @phase is :waiting | :riding
+
+  var last_frame = await Window.next_frame()
+  loop {
+    now = await Window.next_frame()
+    advance(min(now - last_frame, longest_frame_ms))
+    last_frame = now
+  }
+}
+
+fn advance(ms: F64) {
+  @act.advance(ms, if @phase == :waiting { :understudy } else { :player(controls.steer) })
+  if @act.ride.has_fallen() { @phase = :fallen }
+}
+
+// A key that is let go in another window is never reported.
+task pause_when_away {
+  loop {
+    await Window.wait_for(["blur", "visibilitychange"])
+    controls.release_all()
+    pause()
+  }
+}
