@@ -56,6 +56,7 @@ button:focus-visible { outline: 3px solid var(--gold); outline-offset: 2px }
 .picture { position: relative; border: var(--rule) }
 .picture canvas { position: absolute; width: 100%; height: 100% }
 .side-view { grid-area: side }
+.ring-view { grid-area: ring }
 
 .placard {
   z-index: 1;

@@ -2,7 +2,7 @@
 import ./crossing { Crossing, perfect }
 import ./figure { Figure }
 import ./ride { Ride, Steer, breaking_point, ticks_per_second }
-import ./ring { Ring, RingNumber }
+import ./ring { Radius, Ring, RingNumber, humps_per_lap }
 import ./road { Road, humps_in_sight }
 import ./steering
 import ./tower { Sway }
@@ -14,8 +14,12 @@ const sway_change_per_tick = 150
 // The understudy knows the ring by heart, and rides while the player is away.
 pub type Rider = understudy | player(Steer)
 
+// Whether a hump has ever been ridden where it fits, and where it was last ridden if it didn't.
+pub data Mark { is_found: Bool = false, strayed_to: Radius? = none }
+
 pub type Act {
   pub readonly ride: Ride,
+  pub readonly marks: List<Mark>,
   behind: List<Crossing> = List.filled(humps_in_sight, perfect),
   // This follows the ride's wobble, but without its jumps.
   sway: Int = 0,
@@ -23,7 +27,10 @@ pub type Act {
   spare_ms: F64 = 0.0,
 }
 
-pub fn Act.new(number: RingNumber) -> Act { Act { ride: Ride(Ring(number)) } }
+pub fn Act.new(number: RingNumber) -> Act {
+  marks = List.filled_by(humps_per_lap, hump => Mark { is_found: hump == 0 })
+  Act { ride: Ride(Ring(number)), marks }
+}
 
 pub fn Act.road(self) -> Road { Road(@behind, @ride) }
 
@@ -57,4 +64,11 @@ fn Act.tick(edit self, rider: Rider) {
 fn Act.remember(edit self, passed: Crossing) {
   _ = @behind.remove(0)
   @behind.push(passed)
+
+  edit mark = @marks[@ride.humps % humps_per_lap]
+  if crossing.fits(@ride.crossing.length) {
+    mark = Mark { is_found: true }
+  } else {
+    mark.strayed_to = @ride.radius
+  }
 }

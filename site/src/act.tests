@@ -24,3 +24,18 @@ test "the road keeps the humps that were ridden, each joined to the next" (steer
     expect humps[index].crossing.entry == humps[index - 1].crossing.exit
   }
 }
+
+test "a find stays marked, but a stray is forgotten once the line is found there" {
+  var act = Act(3)
+  while act.ride.humps < 2 { act.advance(4.0, :player(:outward)) }
+  expect act.marks[..4].map(it => it.is_found) == [true, false, false, false]
+  expect act.marks[2].strayed_to == act.ride.radius and act.marks[3].strayed_to is none
+
+  act = Act(3)
+  while act.ride.humps < 32 { act.advance(4.0, :understudy) }
+  expect act.marks.all(it => it == Mark { is_found: true })
+  while act.ride.humps < 34 { act.advance(4.0, :player(:outward)) }
+  expect act.marks[2] == Mark { is_found: true, strayed_to: act.ride.radius }
+  while act.ride.humps < 66 { act.advance(4.0, :player(steering.cue(act.ride))) }
+  expect act.marks[2] == Mark { is_found: true }
+}

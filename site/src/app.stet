@@ -19,6 +19,7 @@ view Page() {
   >
     <header class="billing"><h1>"The Great Square Wheel Ride"</h1></header>
     <Picture angle={:side}/>
+    <Picture angle={:ring}/>
     <Handlebars/>
     match show.phase {
       :waiting | :fallen => <Welcome/>

@@ -1,4 +1,5 @@
 import test_tabs { BrowserTab, css, wait }
+import ./ring { Ring }
 import ./art/ink
 import ./helpers { ink_at, needle, open_show, set_off, text_of }
 
@@ -63,4 +64,21 @@ test "leaving the tab pauses the ride and lets go of the keys" {
   expect text_of(tab, ".cue") == "Ready…"
   wait(2s)
   expect needle(tab) != before
+}
+
+// The ink on the ring's floor where the smooth line meets a hump.
+fn ink_on_line(tab: BrowserTab, hump: Int) -> Text {
+  box = tab.bounding_box(css(".ring-view canvas"))
+  (angle, reach) = (Ring(1).dip_angles()[hump], F64(Ring(1).line_at(hump)) / 220.0)
+  up = (5.8 - 0.72 * reach * angle.cos()) / 14.6 * box.width / box.height
+  ink_at(tab, ".ring-view canvas", 0.5 + reach * angle.sin() / 14.6, 1.0 - up)
+}
+
+test "the ring shows the smooth line only where it has been found" {
+  tab = open_show()
+  wait(8s)
+  expect [2, 5, 8].all(hump => ink_on_line(tab, hump) == ink.gold)
+  expect ink_on_line(tab, 26) != ink.gold
+  set_off(tab)
+  expect ink_on_line(tab, 5) != ink.gold
 }

@@ -1,10 +1,12 @@
 // The canvases, which follow the act from frame to frame.
 import browser
+import ./art/ring_view
 import ./art/side_view
 import ./show
 
 pub table Angle | label: Str {
   side          | "The bicycle on the humps, from the side"
+  ring          | "The ring from above, with a star wherever you have found the smooth line"
 }
 
 pub view Picture(angle: Angle) {
@@ -19,6 +21,7 @@ fn animate(canvas: HTMLCanvasElement, angle: Angle) {
     match_screen(canvas)
     match angle {
       :side => side_view.draw(pen, show.act)
+      :ring => ring_view.draw(pen, show.act)
     }
 
     _ = await Window.next_frame()

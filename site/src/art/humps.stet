@@ -52,7 +52,14 @@ fn draw_verdict(pen: Pen, hump: Hump) {
   if miss == 0 {
     ink.shape(pen, ink.star(spot, 0.09), gold)
   } else {
-    ink.words(pen, noise(miss), spot, 0.12 + F64(miss) / 40_000.0, 0.52, paper)
+    ink.words(
+      pen,
+      noise(miss),
+      spot,
+      0.12 + F64(miss) / 60_000.0,
+      0.8 * (hump.right() - hump.left),
+      paper,
+    )
   }
 }
 

@@ -1,0 +1,103 @@
+// The whole ring and the whole tower, as they look from the cheap seats.
+import browser
+import math { tau }
+import ../act { Act }
+import ../bicycle { Bicycle, saddle }
+import ../point { Point, mix }
+import ../ring { humps_per_lap, inner_curb, rail }
+import ../tower
+import ./camera { Camera, aspect_of }
+import ./ink { Pen, black, gold, maroon, paper, red, straw }
+import ./machine
+import ./people
+
+const steps_per_unit = 220.0
+const foreshortening = 0.72
+
+// The ride starts at the near side, and goes counterclockwise.
+fn on_floor(angle: F64, radius: Int) -> Point {
+  Point(angle.sin(), -foreshortening * angle.cos()).times(F64(radius) / steps_per_unit)
+}
+
+fn wedge(from: F64, to: F64, inner: Int, outer: Int) -> List<Point> {
+  angles = [from, mix(from, to, 0.5), to]
+  angles.map(it => on_floor(it, outer)) + angles.reversed().map(it => on_floor(it, inner))
+}
+
+pub fn draw(pen: Pen, act: Act) {
+  aspect = aspect_of(pen)
+  camera = Camera(0.0, -5.8, max(12.5, 14.6 / aspect), aspect)
+  camera.aim(pen)
+
+  dips = act.ride.ring.dip_angles()
+  hump = act.ride.humps % humps_per_lap
+  angle = mix(dips[hump], dips[hump + 1], act.ride.share_of_hump())
+  spot = on_floor(angle, act.ride.radius)
+
+  camera.band(pen, camera.bottom, camera.top, maroon)
+  ink.sunburst(pen, Point(0.0, camera.top + 3.0), 2.0 * camera.height() + camera.width(), red)
+  lamp = Point(spot.x * 0.8, camera.top + 9.0)
+  ink.shape(pen, [lamp, Point(spot.x - 2.4, 0.0), Point(spot.x + 2.4, 0.0)], gold)
+  draw_rail(pen)
+  draw_floor(pen, dips)
+  draw_marks(pen, act, dips)
+  draw_act(
+    pen,
+    act,
+    spot,
+    angle,
+    min(0.8, (camera.top - 4.2) / (3.0 + 0.8 * tower.height(act.ride))),
+  )
+}
+
+fn draw_rail(pen: Pen) {
+  blocks = 48
+  edge = List.filled_by(blocks, block => on_floor(tau * F64(block) / F64(blocks), rail + 150))
+  ink.shape(pen, edge.map(it => it.plus(Point(0.0, -0.4))), black)
+  ink.shape(pen, edge, black)
+  for block in 0..blocks {
+    (from, to) = (tau * F64(block) / F64(blocks), tau * F64(block + 1) / F64(blocks))
+    ink.shape(pen, wedge(from, to, rail + 50, rail + 130), if block % 2 == 0 { gold } else { red })
+  }
+}
+
+fn draw_floor(pen: Pen, dips: [F64]) {
+  (inner, outer) = (inner_curb - 60, rail + 30)
+  for hump in 0..humps_per_lap {
+    color = if hump % 2 == 0 { straw } else { paper }
+    ink.shape(pen, wedge(dips[hump], dips[hump + 1], inner, outer), color)
+  }
+
+  ink.line(pen, [on_floor(0.0, inner), on_floor(0.0, outer)], 0.12, black)
+  centerpiece = ink.star(Point {}, 2.1, tips: 8).map(it => Point(it.x, it.y * foreshortening))
+  ink.shape(pen, centerpiece, gold)
+}
+
+// Stars mark the smooth line wherever it has been found. Dots mark where the last lap strayed.
+fn draw_marks(pen: Pen, act: Act, dips: [F64]) {
+  for hump, mark in act.marks {
+    if mark.strayed_to is some(radius) { ink.disc(pen, on_floor(dips[hump], radius), 0.12, red) }
+    if mark.is_found {
+      center = on_floor(dips[hump], act.ride.ring.line_at(hump))
+      ink.shape(pen, ink.star(center, 0.42, waist: 0.5), black)
+      ink.shape(pen, ink.star(center, 0.29, waist: 0.5), gold)
+    }
+  }
+}
+
+// The bicycle turns with the ring, but its passengers always face the house.
+fn draw_act(pen: Pen, act: Act, spot: Point, angle: F64, size: F64) {
+  bicycle = Bicycle(act.road())
+  heading = Point(angle.cos(), foreshortening * angle.sin())
+  saddle_x = bicycle.place(saddle).x
+  ink.placed(pen, spot, 0.0, size, () => {
+    pen.transform(heading.x, heading.y, 0, 1, -saddle_x * heading.x, -saddle_x * heading.y)
+    machine.draw(pen, bicycle)
+  })
+
+  facing = F64(1).copysign(heading.x)
+  ink.placed(pen, spot, 0.0, size, () => {
+    pen.transform(facing, 0, 0, 1, -saddle_x * facing, 0)
+    people.draw(pen, act.figures())
+  })
+}
