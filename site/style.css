@@ -51,7 +51,28 @@ button.primary { background: var(--red); color: var(--paper) }
 button.primary:hover { background: var(--maroon) }
 button:focus-visible { outline: 3px solid var(--gold); outline-offset: 2px }
 
-.billing { grid-area: billing; text-align: center; text-transform: uppercase }
+.billing { grid-area: billing; overflow: clip; line-height: 1.15; text-align: center }
+.herald { font-size: clamp(10px, 1.1vw, 18px); font-weight: bold; letter-spacing: 0.18em; text-transform: uppercase }
+.herald::before, .herald::after { content: "★"; margin: 0 0.8em; color: var(--red) }
+.boast { font-size: clamp(12px, 1.4vw, 22px); font-style: italic }
+
+h1 {
+  margin-bottom: 0.06em;
+  color: var(--red);
+  font-size: min(3.7vw, 7vh);
+  font-weight: 900;
+  line-height: 1.1;
+  text-shadow: 0.035em 0.035em var(--gold), 0.065em 0.065em var(--black);
+  text-transform: uppercase;
+}
+
+@keyframes stamp {
+  from { opacity: 0; scale: 1.4 }
+}
+
+@media (prefers-reduced-motion: no-preference) {
+  h1 { animation: stamp 300ms ease-in }
+}
 
 .picture { position: relative; border: var(--rule) }
 .picture canvas { position: absolute; width: 100%; height: 100% }
@@ -108,3 +129,21 @@ button:focus-visible { outline: 3px solid var(--gold); outline-offset: 2px }
   transform: translateX(-50%) rotate(45deg);
   transition: left 50ms linear;
 }
+
+.scoreboard {
+  display: grid;
+  grid-area: score;
+  align-content: space-around;
+  padding: 4px 10px;
+  border: var(--rule);
+  font-size: 11px;
+  font-weight: bold;
+  text-transform: uppercase;
+}
+
+.scoreboard dl { display: flex; justify-content: space-around; gap: 0 8px; margin: 0; text-align: center }
+.scoreboard dt { color: inherit; font: inherit }
+.scoreboard dd { margin: 0; color: var(--red); font-size: 30px; line-height: 1.1 }
+.wobble { display: flex; align-items: center; gap: 8px }
+.tube { flex: 1; height: 18px; border: 2px solid var(--black); background: var(--straw) }
+.tube div { height: 100%; background: var(--red); transition: width 120ms }

@@ -1,4 +1,5 @@
 // The Great Square Wheel Ride.
+import ./boards { Marquee, Scoreboard }
 import ./controls
 import ./handlebars { Handlebars }
 import ./pictures { Picture }
@@ -17,10 +18,11 @@ view Page() {
     on.keydown={press_key(event)}
     on.keyup={controls.release(:keyboard(event.code))}
   >
-    <header class="billing"><h1>"The Great Square Wheel Ride"</h1></header>
+    <Marquee/>
     <Picture angle={:side}/>
     <Picture angle={:ring}/>
     <Handlebars/>
+    <Scoreboard/>
     match show.phase {
       :waiting | :fallen => <Welcome/>
       :paused => <Intermission/>

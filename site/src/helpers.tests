@@ -27,3 +27,14 @@ pub fn ink_at(tab: BrowserTab, selector: Str, x: F64, y: F64) -> Text {
   color = tab.color_at(css(selector), x * box.width, y * box.height)
   "#{color.r.hex(2)}{color.g.hex(2)}{color.b.hex(2)}"
 }
+
+// Rides as a player would, by reading the cue and pressing the key that it asks for.
+pub fn obey_cue(tab: BrowserTab, tenths: Int) {
+  for _ in 0..tenths {
+    cue = text_of(tab, ".cue")
+    key = if cue.contains("←") { "left" } else if cue.contains("→") { "right" } else { "x" }
+    tab.key_down(key)
+    wait(100ms)
+    tab.key_up(key)
+  }
+}

@@ -1,0 +1,44 @@
+// What the management says about the act. It loses all shame as the tower rises.
+import ./troupe
+
+pub data Billing { herald: Text, headline: Text, boast: Text }
+
+pub const overture = Billing {
+  herald: "Now in the ring: your understudy",
+  headline: "The Great Square Wheel Ride",
+  boast: "Two wheels! Eight corners! No brakes!",
+}
+
+const bills: List<(Text, Text)> = [
+  ("A Person on a Bicycle", "The wheels, it must be said, are square"),
+  ("The Daring Duo", "Twice as tall as strictly necessary"),
+  ("The Astounding Triple Decker!", "Physicians have advised against it"),
+  ("The Stupendous Human Steeple!", "As gasped at by the crowned heads of Europe"),
+  ("The Eighth Wonder of the World!", "The other seven have resigned"),
+  ("Now with an Actual Bear!!", "Euclid weeps! Newton demands a recount!"),
+  ("The Colossus That Shamed the Alps!!", "The upper acrobats have their own weather"),
+  ("Gravity Publicly Humiliated!!", "Circles abolished by act of Parliament"),
+  ("A Menace to Passing Comets!!!", "The Moon has been asked to step aside"),
+  ("The Very Axle of the Universe!!!", "The stars now revolve by our kind permission"),
+  ("Infinity Outnumbered!!!", "All of history was merely the opening act"),
+]
+
+pub fn for_tower(acrobats: Int) -> Billing {
+  (headline, boast) = bills.get(acrobats) else beyond_words(acrobats - bills.size + 2)
+  herald = if acrobats == 0 {
+    "The management presents"
+  } else {
+    "Enter {troupe.at_story(acrobats).name}!"
+  }
+
+  Billing { herald, headline, boast }
+}
+
+fn beyond_words(times: Int) -> (Text, Text) {
+  ("Infinity Outnumbered {times} to 1!!!", "The printer has run out of adjectives, and fled")
+}
+
+test "no two towers share a headline" {
+  expect Set.of(List.filled_by(50, acrobats => for_tower(acrobats).headline)).size == 50
+  expect for_tower(11).headline == "Infinity Outnumbered 2 to 1!!!"
+}

@@ -1,0 +1,30 @@
+// The billing over the stage, and the scoreboard beside it.
+import ./billing
+import ./ride { breaking_point }
+import ./show
+
+pub view Marquee() {
+  live acrobats = show.act.ride.acrobats()
+  live bill = if show.phase == :waiting { billing.overture } else { billing.for_tower(@acrobats) }
+
+  <header class="billing" aria-live="polite">
+    <p class="herald">{@bill.herald}</p>
+    <h1 key={@bill.headline}>{@bill.headline}</h1>
+    <p class="boast">{@bill.boast}</p>
+  </header>
+}
+
+pub view Scoreboard() {
+  live wobble = show.act.ride.wobble * 100 / breaking_point
+
+  <section class="scoreboard" aria-label="Score">
+    <dl>
+      <div><dt>"Acrobats"</dt><dd id="acrobats">{show.act.ride.acrobats()}</dd></div>
+      <div><dt>"Humps"</dt><dd id="humps">{show.act.ride.humps}</dd></div>
+    </dl>
+    <div class="wobble" role="meter" aria-label="Wobble" aria-valuenow={@wobble}>
+      "Wobble"
+      <div class="tube"><div style.width="{@wobble}%"></div></div>
+    </div>
+  </section>
+}
