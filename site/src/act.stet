@@ -1,4 +1,5 @@
 // One performance: a ride that runs in real time, with what the pictures need to remember of it.
+import ./bicycle { Bicycle }
 import ./crossing { Crossing, perfect }
 import ./figure { Figure }
 import ./ride { Ride, Steer, breaking_point, ticks_per_second }
@@ -6,6 +7,7 @@ import ./ring { Radius, Ring, RingNumber, humps_per_lap }
 import ./road { Road, humps_in_sight }
 import ./steering
 import ./tower { Sway }
+import ./tumble { Tumble }
 
 const tick_ms = 1000.0 / F64(ticks_per_second)
 
@@ -25,6 +27,7 @@ pub type Act {
   sway: Int = 0,
   ticks: Int = 0,
   spare_ms: F64 = 0.0,
+  tumble_ms: F64 = 0.0,
 }
 
 pub fn Act.new(number: RingNumber) -> Act {
@@ -36,12 +39,29 @@ pub fn Act.road(self) -> Road { Road(@behind, @ride) }
 
 pub fn Act.seconds(self) -> F64 { F64(@ticks) / F64(ticks_per_second) }
 
+pub fn Act.tumble(self) -> Tumble? {
+  if @ride.has_fallen() { Tumble(@ride, @tumble_ms) } else { none }
+}
+
+pub fn Act.is_frozen(self) -> Bool { @tumble_ms >= tumble.duration_ms }
+
+pub fn Act.bicycle(self) -> Bicycle {
+  rolling = Bicycle(@road())
+  @tumble()?.buck(rolling) else rolling
+}
+
 pub fn Act.figures(self) -> List<Figure> {
   sway = Sway { strength: F64(@sway) / F64(breaking_point), seconds: @seconds() }
-  tower.stack(@ride, @road(), sway)
+  standing = tower.stack(@ride, @road(), sway)
+  @tumble()?.fling(standing) else standing
 }
 
 pub fn Act.advance(edit self, ms: F64, rider: Rider) {
+  if @ride.has_fallen() {
+    @tumble_ms = min(@tumble_ms + ms, tumble.duration_ms)
+    return
+  }
+
   @spare_ms += ms
   while @spare_ms >= tick_ms and not @ride.has_fallen() {
     @spare_ms -= tick_ms

@@ -24,7 +24,7 @@ view Page() {
     <Handlebars/>
     <Scoreboard/>
     match show.phase {
-      :waiting | :fallen => <Welcome/>
+      :waiting | :frozen => <Welcome/>
       :paused => <Intermission/>
       else => {}
     }

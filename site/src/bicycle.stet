@@ -17,7 +17,9 @@ pub fn Bicycle.new(road: Road, front_x: F64 = 0.0) -> Bicycle {
 pub fn Bicycle.middle(self) -> Point { @rear.axle.toward(@front.axle, 0.5) }
 
 // How far the frame is tipped forward.
-pub fn Bicycle.tilt(self) -> F64 { (@rear.axle.y - @front.axle.y).atan2(wheelbase) }
+pub fn Bicycle.tilt(self) -> F64 {
+  (@rear.axle.y - @front.axle.y).atan2(@front.axle.x - @rear.axle.x)
+}
 
 // Where a part of the frame is.
 pub fn Bicycle.place(self, part: Point) -> Point { @middle().plus(part.turned(@tilt())) }

@@ -68,3 +68,23 @@ pub fn riding(hips: Point, lean: F64, grip: Point, pedals: [Point; 2]) -> Figure
     legs: [limb(Point {}, feet[0], 0.54, 1.0), limb(Point {}, feet[1], 0.54, 1.0)],
   }
 }
+
+// Throws the limbs wide, by a `share` from 0 to 1. Each `whim` gives a different sprawl.
+pub fn Figure.flailing(self, share: F64, whim: F64) -> Figure {
+  var flung = Figure { ..self, is_alarmed: true }
+  for index, side in [-1.0, 1.0] {
+    kick = hip.plus(Point(0.0, -0.56).turned(-0.6 - 0.45 * (whim + side).sin()))
+    flung.arms[index] = @arms[index].toward(arm(side, 0.5 + 0.6 * (whim - side).cos()), share)
+    flung.legs[index] = @legs[index].toward(leg(side, kick), share)
+  }
+
+  flung
+}
+
+fn Limb.toward(self, other: Limb, share: F64) -> Limb {
+  Limb {
+    root: @root.toward(other.root, share),
+    joint: @joint.toward(other.joint, share),
+    end: @end.toward(other.end, share),
+  }
+}

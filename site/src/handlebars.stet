@@ -46,7 +46,11 @@ view Gauge() {
 
   <div class="gauge" class.astray={@cue != :straight}>
     <p class="cue">
-      if show.phase == :poised { "Ready…" } else { {advice(@cue, @is_in_step)} }
+      match show.phase {
+        :poised => "Ready…"
+        :tumbling | :frozen => "Timber!"
+        else => "{advice(@cue, @is_in_step)}"
+      }
     </p>
     <div class="track" aria-hidden="true">
       <div class="notch" style.width="{percent_of_gauge(2 * catch_width)}%"></div>

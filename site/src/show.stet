@@ -3,7 +3,7 @@ import ./act { Act }
 import ./controls
 
 // `poised` is a moment's grace before the bicycle moves, in which to find the keys.
-pub type Phase = waiting | poised | riding | paused | fallen
+pub type Phase = waiting | poised | riding | paused | tumbling | frozen
 
 // After a stall, the ride loses time rather than leap ahead of the player.
 const longest_frame_ms = 100.0
@@ -34,7 +34,7 @@ task count_in {
 }
 
 task perform {
-  run while @phase is :waiting | :riding
+  run while @phase is :waiting | :riding | :tumbling
 
   var last_frame = await Window.next_frame()
   loop {
@@ -46,7 +46,9 @@ task perform {
 
 fn advance(ms: F64) {
   @act.advance(ms, if @phase == :waiting { :understudy } else { :player(controls.steer) })
-  if @act.ride.has_fallen() { @phase = :fallen }
+  if @act.ride.has_fallen() {
+    @phase = if @act.is_frozen() { :frozen } else { :tumbling }
+  }
 }
 
 // A key that is let go in another window is never reported.

@@ -2,7 +2,7 @@
 import browser
 import math { tau }
 import ../act { Act }
-import ../bicycle { Bicycle, saddle }
+import ../bicycle { saddle }
 import ../point { Point, mix }
 import ../ring { humps_per_lap, inner_curb, rail }
 import ../tower
@@ -87,7 +87,7 @@ fn draw_marks(pen: Pen, act: Act, dips: [F64]) {
 
 // The bicycle turns with the ring, but its passengers always face the house.
 fn draw_act(pen: Pen, act: Act, spot: Point, angle: F64, size: F64) {
-  bicycle = Bicycle(act.road())
+  bicycle = act.bicycle()
   heading = Point(angle.cos(), foreshortening * angle.sin())
   saddle_x = bicycle.place(saddle).x
   ink.placed(pen, spot, 0.0, size, () => {
