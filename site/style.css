@@ -147,3 +147,27 @@ h1 {
 .wobble { display: flex; align-items: center; gap: 8px }
 .tube { flex: 1; height: 18px; border: 2px solid var(--black); background: var(--straw) }
 .tube div { height: 100%; background: var(--red); transition: width 120ms }
+
+.finale {
+  display: flex;
+  align-items: center;
+  gap: 32px;
+  width: fit-content;
+  max-width: 100vw;
+  max-height: 100dvh;
+  padding: 16px;
+  border: 0;
+  box-shadow: none;
+  background: none;
+  color: var(--paper);
+}
+
+.finale::backdrop { background: repeating-conic-gradient(#35100cf5 0 7.5deg, #4d1010f5 0 15deg) }
+.finale > * { margin: 0 }
+.finale canvas { flex: none; width: min((100dvh - 40px) / 1.4, 100vw - 320px); box-shadow: 0 0 14px #000 }
+.finale h2 { color: var(--gold); font-size: 24px; text-transform: uppercase }
+.finale label { color: inherit }
+.finale input { border: var(--rule); background: var(--paper); color: var(--black); font-size: 16px; text-align: center }
+.finale .primary { border-color: var(--paper); font-size: 1.3em }
+.finale [role="status"] { min-height: 1.5em }
+.box-office { display: grid; gap: clamp(4px, 1.6vh, 14px); width: 250px; text-align: center }

@@ -1,6 +1,7 @@
 // The Great Square Wheel Ride.
 import ./boards { Marquee, Scoreboard }
 import ./controls
+import ./finale { Finale }
 import ./handlebars { Handlebars }
 import ./pictures { Picture }
 import ./show
@@ -24,8 +25,9 @@ view Page() {
     <Handlebars/>
     <Scoreboard/>
     match show.phase {
-      :waiting | :frozen => <Welcome/>
+      :waiting => <Welcome/>
       :paused => <Intermission/>
+      :frozen => <Finale/>
       else => {}
     }
   </main>

@@ -1,4 +1,6 @@
 // What the management says about the act. It loses all shame as the tower rises.
+import unicode
+import ./ride { Ride }
 import ./troupe
 
 pub data Billing { herald: Text, headline: Text, boast: Text }
@@ -37,6 +39,26 @@ pub fn for_tower(acrobats: Int) -> Billing {
 fn beyond_words(times: Int) -> (Text, Text) {
   ("Infinity Outnumbered {times} to 1!!!", "The printer has run out of adjectives, and fled")
 }
+
+pub const unknown_star = "The Great Quadrini"
+
+pub data Wording { star: Text, headline: Text, boast: Text, feats: Text, venue: Text }
+
+pub fn for_poster(ride: Ride, stage_name: Str) -> Wording {
+  bill = for_tower(ride.acrobats())
+  name = unicode.trim(stage_name)
+  acrobats = ride.acrobats().with_noun("acrobat", "acrobats")
+  humps = ride.humps.with_noun("hump", "humps")
+  Wording {
+    star: unicode.upper(if name.is_empty() { unknown_star } else { name }),
+    headline: bill.headline,
+    boast: bill.boast,
+    feats: "{acrobats} ★ {humps} ★ {ride.silky_humps.with_commas()} of pure silk",
+    venue: "Positively the last appearance in Ring No. {ride.ring.number}",
+  }
+}
+
+pub fn Wording.read_aloud(self) -> Text { "{@star} in {@headline}. {@boast}. {@feats}. {@venue}." }
 
 test "no two towers share a headline" {
   expect Set.of(List.filled_by(50, acrobats => for_tower(acrobats).headline)).size == 50

@@ -1,5 +1,5 @@
 // Steps and readings that the page tests share.
-import test_tabs { BrowserTab, css, open_tab, wait }
+import test_tabs { BrowserTab, becomes_true, css, open_tab, wait }
 
 pub fn open_show(address: Str = "/?ring=1") -> BrowserTab {
   tab = open_tab(address)
@@ -37,4 +37,11 @@ pub fn obey_cue(tab: BrowserTab, tenths: Int) {
     wait(100ms)
     tab.key_up(key)
   }
+}
+
+// Steers for the middle until the poster is up.
+pub fn fall_off(tab: BrowserTab) {
+  tab.key_down("left")
+  expect becomes_true(15s, () => tab.is_visible("Ride again"))
+  tab.key_up("left")
 }

@@ -18,6 +18,11 @@ pub fn start() {
   @phase = :poised
 }
 
+pub fn leave_ring() {
+  @act = Act(@act.ride.ring.number)
+  @phase = :waiting
+}
+
 pub fn pause() {
   if @is_under_way { @phase = :paused }
 }

@@ -26,3 +26,20 @@ pub fn Camera.aim(self, pen: Pen) {
 pub fn Camera.band(self, pen: Pen, bottom: F64, top: F64, color: Str) {
   ink.box(pen, Point(@left, bottom), Point(@right, top), color)
 }
+
+// Draws what the camera sees in one `area` of a larger picture.
+pub fn Camera.inset(self, pen: Pen, area: Camera, draw: fn()) {
+  scale = area.height() / @height()
+  ink.placed(
+    pen,
+    Point(area.left - @left * scale, area.bottom - @bottom * scale),
+    0.0,
+    scale,
+    () => {
+      pen.begin_path()
+      pen.rect(@left, @bottom, @width(), @height())
+      pen.clip()
+      draw()
+    },
+  )
+}

@@ -1,0 +1,55 @@
+import test_tabs { BrowserTab, becomes_true, css }
+import ./art/ink
+import ./helpers { fall_off, ink_at, open_show, set_off, text_of }
+
+with test_tabs
+
+// The inks along the line on which the star's name is printed.
+fn name_inks(tab: BrowserTab) -> List<Text> {
+  List.filled_by(20, step => ink_at(tab, "#poster", 0.1 + 0.01 * F64(step), 0.125))
+}
+
+test "a tumble freezes into a poster of that ride, which can be signed and saved" {
+  tab = open_show()
+  set_off(tab)
+  fall_off(tab)
+  humps = text_of(tab, "#humps")
+  expect tab.name_of(css("#poster"))
+    == "THE GREAT QUADRINI in A Person on a Bicycle. The wheels, it must be said, are square. "
+      + "0 acrobats ★ {humps} humps ★ 1 of pure silk. Positively the last appearance in Ring No. 1."
+  expect name_inks(tab).has(ink.red)
+
+  tab.type("Your stage name", "Zoé")
+  expect tab.name_of(css("#poster")).starts_with("ZOÉ in ")
+  expect name_inks(tab).all(color => color == ink.paper)
+
+  tab.click("Save poster")
+  [file] = tab.downloads() else panic("there should be one download")
+  expect file.name == "square-wheel-ring-1.png" and file.body[1..4] == "PNG".bytes
+}
+
+test "riding again starts afresh, and the next poster is already signed" {
+  tab = open_show()
+  set_off(tab)
+  fall_off(tab)
+  tab.type("Your stage name", "madame pad")
+  tab.click("Ride again")
+  expect text_of(tab, "#humps") == "0" and tab.attribute(css(".wobble"), "aria-valuenow") == "0"
+  fall_off(tab)
+  expect tab.name_of(css("#poster")).starts_with("MADAME PAD in ")
+
+  tab.press("escape")
+  expect tab.count(css("#poster")) == 0 and tab.is_focused("Ride!")
+}
+
+test "a button that is held until the poster covers it doesn't steer the next ride" {
+  tab = open_show()
+  set_off(tab)
+  is_finger = each(true, false)
+  tab.hover("Swing in")
+  if is_finger { tab.finger_down("Swing in", 20.0, 20.0) } else { tab.pointer_down() }
+  expect becomes_true(15s, () => tab.is_visible("Ride again"))
+  if is_finger { tab.finger_up() } else { tab.pointer_up() }
+  tab.click("Ride again")
+  expect tab.count(css(".held")) == 0
+}
