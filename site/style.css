@@ -143,7 +143,8 @@ h1 {
 
 .scoreboard dl { display: flex; justify-content: space-around; gap: 0 8px; margin: 0; text-align: center }
 .scoreboard dt { color: inherit; font: inherit }
-.scoreboard dd { margin: 0; color: var(--red); font-size: 30px; line-height: 1.1 }
+.scoreboard dd { margin: 0; color: var(--red); font-size: clamp(20px, 2.2vw, 34px); line-height: 1.1 }
+#record, #ring { color: inherit }
 .wobble { display: flex; align-items: center; gap: 8px }
 .tube { flex: 1; height: 18px; border: 2px solid var(--black); background: var(--straw) }
 .tube div { height: 100%; background: var(--red); transition: width 120ms }

@@ -44,7 +44,7 @@ view Welcome() {
       <strong>"Swing in and out with ← and →, and keep the diamond on the gold. "</strong>
       "Every lap earns an acrobat."
     </p>
-    <button class="primary" autofocus on.click={show.start()}>"Ride!"</button>
+    <button class="primary" autofocus on.click={show.start(show.ring_number)}>"Ride!"</button>
   </section>
 }
 

@@ -21,6 +21,8 @@ pub view Scoreboard() {
     <dl>
       <div><dt>"Acrobats"</dt><dd id="acrobats">{show.act.ride.acrobats()}</dd></div>
       <div><dt>"Humps"</dt><dd id="humps">{show.act.ride.humps}</dd></div>
+      <div><dt>"Record"</dt><dd id="record">{show.record}</dd></div>
+      <div><dt>"Ring"</dt><dd id="ring">{show.ring_number}</dd></div>
     </dl>
     <div class="wobble" role="meter" aria-label="Wobble" aria-valuenow={@wobble}>
       "Wobble"

@@ -5,6 +5,7 @@ import widgets/dialog
 import ./art/poster
 import ./billing
 import ./show
+import ./venue
 
 live stage_name = storage.slot("stage-name", "")
 
@@ -29,7 +30,9 @@ pub view Finale() {
       aria-label={@wording.read_aloud()}
     ></canvas>
     <div class="box-office">
-      <h2>"What a finish!"</h2>
+      <h2>
+        if show.is_new_record { "A new record!" } else { "What a finish!" }
+      </h2>
       <label>
         "Your stage name"
         <input
@@ -39,8 +42,12 @@ pub view Finale() {
           on.input={@stage_name.set(value)}
         />
       </label>
-      <button class="primary" autofocus on.click={show.start()}>"Ride again"</button>
+      <button class="primary" autofocus on.click={show.start(show.ring_number)}>
+        "Ride again"
+      </button>
+      <button on.click={show.start(venue.other_than(show.ring_number))}>"Try a new ring"</button>
       <button on.click={@notice = await save_poster()}>"Save poster"</button>
+      <button on.click={@notice = await copy_link()}>"Copy link to this ring"</button>
       <p role="status">{@notice}</p>
     </div>
   </dialog.AlertDialog>
@@ -48,11 +55,16 @@ pub view Finale() {
 
 fn poster_canvas() -> HTMLCanvasElement? { document.element("canvas#poster") }
 
-// Returns what to tell the player.
+// This and `copy_link` return what to tell the player.
 fn save_poster() -> Text {
   name = "square-wheel-ring-{show.act.ride.ring.number}.png"
   canvas = poster_canvas() else panic("the poster isn't on show")
   picture = await canvas.blob("image/png") else return "This browser wouldn't print the poster."
   Files.download(File([picture], name, type: "image/png"))
   "Hot off the press."
+}
+
+fn copy_link() -> Text {
+  if await Clipboard.write(window.location.href) { return "Copied. Go and dare someone." }
+  "This browser wouldn't copy it. The link is in the address bar."
 }

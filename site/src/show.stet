@@ -1,6 +1,9 @@
 // The running order of the show, and the act that is in the ring.
+import storage
 import ./act { Act }
 import ./controls
+import ./ring { RingNumber }
+import ./venue
 
 // `poised` is a moment's grace before the bicycle moves, in which to find the keys.
 pub type Phase = waiting | poised | riding | paused | tumbling | frozen
@@ -9,17 +12,29 @@ pub type Phase = waiting | poised | riding | paused | tumbling | frozen
 const longest_frame_ms = 100.0
 
 pub var phase = Phase.waiting
-pub var act = Act(1)
+pub var act = Act(venue.requested())
+pub var is_new_record = false
 
+live saved_record = storage.slot("most-humps", 0)
+
+pub live record = @saved_record.value
+pub live ring_number = @act.ride.ring.number
 pub live is_under_way = @phase is :poised | :riding
 
-pub fn start() {
-  @act = Act(@act.ride.ring.number)
+task keep_address {
+  restart on @ring_number
+
+  venue.announce(@ring_number)
+}
+
+pub fn start(number: RingNumber) {
+  @act = Act(number)
+  @is_new_record = false
   @phase = :poised
 }
 
 pub fn leave_ring() {
-  @act = Act(@act.ride.ring.number)
+  @act = Act(@ring_number)
   @phase = :waiting
 }
 
@@ -53,7 +68,14 @@ fn advance(ms: F64) {
   @act.advance(ms, if @phase == :waiting { :understudy } else { :player(controls.steer) })
   if @act.ride.has_fallen() {
     @phase = if @act.is_frozen() { :frozen } else { :tumbling }
+    keep_record(@act.ride.humps)
   }
+}
+
+fn keep_record(humps: Int) {
+  if @is_new_record or humps <= @record { return }
+  @is_new_record = true
+  @saved_record.change(most => most = max(most, humps))
 }
 
 // A key that is let go in another window is never reported.

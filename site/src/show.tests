@@ -1,0 +1,50 @@
+import test_tabs { wait }
+import ./helpers { fall_off, obey_cue, open_show, set_off, text_of }
+
+with test_tabs
+
+test "the address chooses the ring" {
+  expect text_of(open_show(address: "/?ring=4711"), "#ring") == "4711"
+}
+
+test "an address with no real ring gets one, which outlasts a reload" {
+  tab = open_show(address: each("/", "/?ring=0", "/?ring=10000", "/?ring=lion"))
+  number = text_of(tab, "#ring")
+  expect 1 <= (number.to_int() else 0) <= 9999 and tab.address() == "/?ring={number}"
+  tab.reload()
+  expect text_of(tab, "#ring") == number
+}
+
+test "the poster offers the same ring, a link to it, or a new one" {
+  tab = open_show(address: "/?ring=77")
+  set_off(tab)
+  fall_off(tab)
+  tab.click("Copy link to this ring")
+  expect (tab.copied() else "").starts_with("http")
+    and (tab.copied() else "").ends_with("/?ring=77")
+  tab.click("Ride again")
+  expect text_of(tab, "#ring") == "77"
+
+  fall_off(tab)
+  tab.click("Try a new ring")
+  expect text_of(tab, "#ring") != "77" and tab.address() == "/?ring={text_of(tab, "#ring")}"
+  expect text_of(tab, ".cue") == "Ready…"
+}
+
+test "the record is the player's longest ride, and is kept" {
+  tab = open_show()
+  wait(3s)
+  expect text_of(tab, "#record") == "0"
+
+  set_off(tab)
+  obey_cue(tab, 30)
+  fall_off(tab)
+  longest = text_of(tab, "#humps")
+  expect text_of(tab, "#record") == longest and text_of(tab, "h2") == "A new record!"
+
+  tab.click("Ride again")
+  fall_off(tab)
+  expect text_of(tab, "#humps") != longest and text_of(tab, "h2") == "What a finish!"
+  tab.reload()
+  expect text_of(tab, "#record") == longest
+}
