@@ -79,6 +79,10 @@ h1 {
 .side-view { grid-area: side }
 .ring-view { grid-area: ring }
 
+.toolbar { z-index: 1; display: flex; grid-area: side; place-self: start end; gap: 6px; margin: 34px 12px }
+.toolbar button { width: 42px; height: 42px; padding: 0 }
+.toolbar svg { width: 20px; height: 20px }
+
 .placard {
   z-index: 1;
   display: grid;

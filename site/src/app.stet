@@ -1,12 +1,17 @@
 // The Great Square Wheel Ride.
+import widgets/shortcuts
 import ./boards { Marquee, Scoreboard }
 import ./controls
 import ./finale { Finale }
 import ./handlebars { Handlebars }
 import ./pictures { Picture }
 import ./show
+import ./toolbar { Toolbar }
+
+var listener = shortcuts.Listener()
 
 fn press_key(event: KeyEvent) {
+  if @listener.press(event, toolbar.commands) is some(command) { toolbar.run(command) }
   if not show.is_under_way or event.ctrl or event.alt or event.meta { return }
   way = controls.steer_for_key(event.code) else return
   event.prevent_default()
@@ -24,6 +29,7 @@ view Page() {
     <Picture angle={:ring}/>
     <Handlebars/>
     <Scoreboard/>
+    <Toolbar/>
     match show.phase {
       :waiting => <Welcome/>
       :paused => <Intermission/>

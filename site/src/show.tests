@@ -48,3 +48,16 @@ test "the record is the player's longest ride, and is kept" {
   tab.reload()
   expect text_of(tab, "#record") == longest
 }
+
+test "a pause holds the ride, even one that comes before the bicycle has moved" {
+  tab = open_show()
+  tab.click("Ride!")
+  wait(each(500ms, 3s))
+  if each(true, false) { tab.press("p") } else { tab.click("Pause") }
+  humps = text_of(tab, "#humps")
+  wait(3s)
+  expect tab.is_visible("Intermission") and text_of(tab, "#humps") == humps
+  tab.press("p")
+  wait(2s)
+  expect not tab.is_visible("Intermission") and text_of(tab, "#humps") != humps
+}
