@@ -62,6 +62,8 @@ fn Ride.speed(self) -> Int {
   min(first_speed + @acrobats() * speed_gain_per_lap, top_speed)
 }
 
+pub fn Ride.hump_seconds(self) -> F64 { F64(@crossing.length) / F64(@speed() * ticks_per_second) }
+
 pub fn Ride.tick(edit self, steer: Steer) {
   // The tower only wobbles more when a corner has missed its dip.
   claim if @wobble > old @wobble { old @crossing.exit != 0 }

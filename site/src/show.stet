@@ -1,8 +1,10 @@
 // The running order of the show, and the act that is in the ring.
 import storage
 import ./act { Act }
+import ./band
 import ./controls
 import ./ring { RingNumber }
+import ./score
 import ./venue
 
 // `poised` is a moment's grace before the bicycle moves, in which to find the keys.
@@ -28,6 +30,7 @@ task keep_address {
 }
 
 pub fn start(number: RingNumber) {
+  band.tune_up()
   @act = Act(number)
   @is_new_record = false
   @phase = :poised
@@ -59,13 +62,22 @@ task perform {
   var last_frame = await Window.next_frame()
   loop {
     now = await Window.next_frame()
-    advance(min(now - last_frame, longest_frame_ms))
+    ms = min(now - last_frame, longest_frame_ms)
+    if @phase == :waiting { rehearse(ms) } else { advance(ms) }
     last_frame = now
   }
 }
 
+// The understudy starts over before giving away the best of the troupe.
+fn rehearse(ms: F64) {
+  @act.advance(ms, :understudy)
+  if @act.ride.acrobats() > 2 { @act = Act(@ring_number) }
+}
+
 fn advance(ms: F64) {
-  @act.advance(ms, if @phase == :waiting { :understudy } else { :player(controls.steer) })
+  before = @act.ride
+  @act.advance(ms, :player(controls.steer))
+  for note in score.between(before, @act.ride) { band.play(note) }
   if @act.ride.has_fallen() {
     @phase = if @act.is_frozen() { :frozen } else { :tumbling }
     keep_record(@act.ride.humps)

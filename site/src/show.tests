@@ -61,3 +61,12 @@ test "a pause holds the ride, even one that comes before the bicycle has moved" 
   wait(2s)
   expect not tab.is_visible("Intermission") and text_of(tab, "#humps") != humps
 }
+
+test "the band can be silenced by its button or its key, and stays so" {
+  tab = open_show()
+  tab.click("Turn sound off")
+  tab.reload()
+  expect tab.is_visible("Turn sound on")
+  tab.press("m")
+  expect tab.is_visible("Turn sound off")
+}

@@ -1,15 +1,20 @@
 // The buttons in the corner of the stage, and their keys.
 import icons { Icon }
 import widgets/shortcuts
+import ./band
 import ./show
 
-pub type Command = pause
+pub type Command = pause | sound
 
-pub live commands = [shortcuts.Command { id: Command.pause, label: "Pause", keys: "p" }]
+pub live commands = [
+  shortcuts.Command { id: Command.pause, label: "Pause", keys: "p" },
+  shortcuts.Command { id: Command.sound, label: "Sound", keys: "m" },
+]
 
 pub fn run(command: Command) {
   match command {
     :pause => if show.phase == :paused { show.resume() } else { show.pause() }
+    :sound => band.toggle()
   }
 }
 
@@ -20,5 +25,12 @@ pub view Toolbar() {
         <Icon name={icons.pause}/>
       </button>
     }
+    <button
+      aria-label={if band.is_on { "Turn sound off" } else { "Turn sound on" }}
+      title="Sound (M)"
+      on.click={run(:sound)}
+    >
+      <Icon name={if band.is_on { icons.volume_2 } else { icons.volume_x }}/>
+    </button>
   </div>
 }

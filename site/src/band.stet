@@ -1,0 +1,44 @@
+// Plays notes through the browser, unless the player has asked for quiet.
+import browser
+import storage
+import ./score { Note, Voice }
+
+var audio: AudioContext? = none
+
+live wants_sound = storage.slot("sound", true)
+
+pub live is_on = @wants_sound.value
+
+pub fn toggle() { @wants_sound.set(not @is_on) }
+
+// A browser allows sound only after a click or a key press, so this has to be called from one.
+pub fn tune_up() {
+  if @audio is none and window.supports("AudioContext") { @audio = AudioContext() }
+}
+
+table waveform(voice: Voice) -> OscillatorType {
+  :calliope => :triangle
+  :brass    => :sawtooth
+  :drum     => :square
+}
+
+pub fn play(note: Note) {
+  if not @is_on { return }
+  context = @audio else return
+  start = context.current_time + note.delay
+  end = start + note.length
+
+  hertz = 440.0 * (F64(note.pitch - 69) / 12.0).exp2()
+  tone = OscillatorNode(context, frequency: hertz, type: waveform(note.voice))
+  if note.voice == :drum {
+    tone.frequency.exponential_ramp_to_value_at_time(hertz / 4.0, end)
+  }
+
+  envelope = GainNode(context)
+  envelope.gain.set_value_at_time(note.volume, start)
+  envelope.gain.exponential_ramp_to_value_at_time(0.002, end)
+  tone.connect(envelope)
+  envelope.connect(context.destination)
+  tone.start(start)
+  tone.stop(end)
+}

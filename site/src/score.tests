@@ -1,0 +1,23 @@
+import ./act { Act, Rider }
+
+fn voices_heard(seconds: Int, rider: Rider) -> List<Voice> {
+  var act = Act(1), voices = List<Voice>()
+  for _ in 0..seconds * 10 {
+    before = act.ride
+    act.advance(100.0, rider)
+    for note in between(before, act.ride) { voices.push(note.voice) }
+  }
+
+  voices
+}
+
+test "a smooth lap is all tune, with one fanfare for its acrobat" {
+  voices = voices_heard(20, :understudy)
+  expect voices.has(:calliope) and not voices.has(:drum) and voices.count(it => it == :brass) == 4
+}
+
+test "a stray stops the tune, and the fall is mourned just once" {
+  voices = voices_heard(30, :player(:inward))
+  first_clunk = voices.find(:drum) else panic("there was no clunk")
+  expect not voices[first_clunk..].has(:calliope) and voices.count(it => it == :brass) == 4
+}
