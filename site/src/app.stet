@@ -1,5 +1,6 @@
 // The Great Square Wheel Ride.
 import widgets/shortcuts
+import ./band { Speaker, WebAudio }
 import ./boards { Marquee, Scoreboard }
 import ./controls
 import ./finale { Finale }
@@ -7,6 +8,8 @@ import ./handlebars { Handlebars }
 import ./pictures { Picture }
 import ./show
 import ./toolbar { Toolbar }
+
+with Speaker = WebAudio {}
 
 var listener = shortcuts.Listener()
 

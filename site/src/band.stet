@@ -11,8 +11,24 @@ pub live is_on = @wants_sound.value
 
 pub fn toggle() { @wants_sound.set(not @is_on) }
 
-// A browser allows sound only after a click or a key press, so this has to be called from one.
-pub fn tune_up() {
+pub fn play(note: Note) {
+  if @is_on { Speaker.sound(note) }
+}
+
+pub port Speaker {
+  // A browser allows sound only after a click or a key press, so this has to be called from one.
+  wake()
+  sound(note: Note)
+}
+
+pub data WebAudio {}
+
+pub WebAudio is Speaker {
+  fn wake(self) { open_audio() }
+  fn sound(self, note: Note) { synthesize(note) }
+}
+
+fn open_audio() {
   if @audio is none and window.supports("AudioContext") { @audio = AudioContext() }
 }
 
@@ -22,8 +38,7 @@ table waveform(voice: Voice) -> OscillatorType {
   :drum     => :square
 }
 
-pub fn play(note: Note) {
-  if not @is_on { return }
+fn synthesize(note: Note) {
   context = @audio else return
   start = context.current_time + note.delay
   end = start + note.length

@@ -1,7 +1,8 @@
 import test_tabs { css, wait }
-import ./helpers { obey_cue, open_show, set_off, text_of }
+import ./band { Speaker }
+import ./helpers { Silence, obey_cue, open_show, set_off, text_of }
 
-with test_tabs
+with test_tabs, Speaker = Silence {}
 
 test "a lap that obeys the cue is free of wobble, and earns an acrobat and better billing" {
   set_time_limit(120s)

@@ -1,8 +1,9 @@
 import test_tabs { BrowserTab, becomes_true, css }
 import ./art/ink
-import ./helpers { fall_off, ink_at, open_show, set_off, text_of }
+import ./band { Speaker }
+import ./helpers { Silence, fall_off, ink_at, open_show, set_off, text_of }
 
-with test_tabs
+with test_tabs, Speaker = Silence {}
 
 // The inks along the line on which the star's name is printed.
 fn name_inks(tab: BrowserTab) -> List<Text> {

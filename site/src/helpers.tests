@@ -1,5 +1,15 @@
 // Steps and readings that the page tests share.
 import test_tabs { BrowserTab, becomes_true, css, open_tab, wait }
+import ./band { Speaker }
+import ./score { Note }
+
+// Real sound needs Chromium, where a long ride is slow. The tests in app.tests do use it.
+pub data Silence {}
+
+pub Silence is Speaker {
+  fn wake(self) {}
+  fn sound(self, _note: Note) {}
+}
 
 pub fn open_show(address: Str = "/?ring=1") -> BrowserTab {
   tab = open_tab(address)

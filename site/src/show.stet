@@ -1,7 +1,7 @@
 // The running order of the show, and the act that is in the ring.
 import storage
 import ./act { Act }
-import ./band
+import ./band { Speaker }
 import ./controls
 import ./ring { RingNumber }
 import ./score
@@ -30,7 +30,7 @@ task keep_address {
 }
 
 pub fn start(number: RingNumber) {
-  band.tune_up()
+  Speaker.wake()
   @act = Act(number)
   @is_new_record = false
   @phase = :poised

@@ -1,7 +1,8 @@
 import test_tabs { wait }
-import ./helpers { fall_off, obey_cue, open_show, set_off, text_of }
+import ./band { Speaker }
+import ./helpers { Silence, fall_off, obey_cue, open_show, set_off, text_of }
 
-with test_tabs
+with test_tabs, Speaker = Silence {}
 
 test "the address chooses the ring" {
   expect text_of(open_show(address: "/?ring=4711"), "#ring") == "4711"
@@ -66,7 +67,10 @@ test "the band can be silenced by its button or its key, and stays so" {
   tab = open_show()
   tab.click("Turn sound off")
   tab.reload()
-  expect tab.is_visible("Turn sound on")
+  set_off(tab)
+  wait(2s)
+  expect tab.is_visible("Turn sound on") and Speaker.sound.calls.is_empty()
   tab.press("m")
-  expect tab.is_visible("Turn sound off")
+  wait(1s)
+  expect tab.is_visible("Turn sound off") and not Speaker.sound.calls.is_empty()
 }
