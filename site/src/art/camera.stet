@@ -27,19 +27,20 @@ pub fn Camera.band(self, pen: Pen, bottom: F64, top: F64, color: Str) {
   ink.box(pen, Point(@left, bottom), Point(@right, top), color)
 }
 
+// Fills all but a margin round the edge.
+pub fn Camera.fill(self, pen: Pen, margin: F64, color: Str) {
+  corner = Point(@left + margin, @bottom + margin)
+  ink.box(pen, corner, Point(@right - margin, @top - margin), color)
+}
+
 // Draws what the camera sees in one `area` of a larger picture.
 pub fn Camera.inset(self, pen: Pen, area: Camera, draw: fn()) {
   scale = area.height() / @height()
-  ink.placed(
-    pen,
-    Point(area.left - @left * scale, area.bottom - @bottom * scale),
-    0.0,
-    scale,
-    () => {
-      pen.begin_path()
-      pen.rect(@left, @bottom, @width(), @height())
-      pen.clip()
-      draw()
-    },
-  )
+  origin = Point(area.left - @left * scale, area.bottom - @bottom * scale)
+  ink.placed(pen, origin, 0.0, scale, () => {
+    pen.begin_path()
+    pen.rect(@left, @bottom, @width(), @height())
+    pen.clip()
+    draw()
+  })
 }

@@ -13,7 +13,7 @@ const plate = Camera { left: -44.0, right: 44.0, bottom: 27.0, top: 103.0 }
 pub fn draw(pen: Pen, act: Act, wording: Wording) {
   sheet.aim(pen)
   for (inset, color) in [(0.0, red), (2.0, gold), (2.9, black), (3.3, paper)] {
-    fill(pen, sheet, inset, color)
+    sheet.fill(pen, inset, color)
   }
 
   draw_heading(pen, wording)
@@ -24,11 +24,6 @@ pub fn draw(pen: Pen, act: Act, wording: Wording) {
   for x in [-42.0, 42.0] {
     for y in [7.6, 132.6] { ink.shape(pen, ink.star(Point(x, y), 1.9), red) }
   }
-}
-
-fn fill(pen: Pen, area: Camera, inset: F64, color: Str) {
-  corner = Point(area.left + inset, area.bottom + inset)
-  ink.box(pen, corner, Point(area.right - inset, area.top - inset), color)
 }
 
 fn draw_heading(pen: Pen, wording: Wording) {
@@ -42,7 +37,7 @@ fn draw_heading(pen: Pen, wording: Wording) {
 }
 
 fn draw_plate(pen: Pen, act: Act) {
-  fill(pen, plate, -0.5, black)
+  plate.fill(pen, -0.5, black)
   camera = side_view.frame_everyone(act.figures(), plate.width() / plate.height())
   camera.inset(pen, plate, () => side_view.draw_scene(pen, camera, act))
 }

@@ -41,13 +41,10 @@ pub fn draw(pen: Pen, act: Act) {
   draw_rail(pen)
   draw_floor(pen, dips)
   draw_marks(pen, act, dips)
-  draw_act(
-    pen,
-    act,
-    spot,
-    angle,
-    min(0.8, (camera.top - 4.2) / (3.0 + 0.8 * tower.height(act.ride))),
-  )
+
+  // A tall tower is shrunk, so that it still fits when it's on the far side.
+  size = min(1.0, (camera.top - 4.2) / (3.0 + 0.8 * tower.height(act.ride)))
+  draw_act(pen, act, spot, angle, size)
 }
 
 fn draw_rail(pen: Pen) {
@@ -85,17 +82,17 @@ fn draw_marks(pen: Pen, act: Act, dips: [F64]) {
   }
 }
 
-// The bicycle turns with the ring, but its passengers always face the house.
+// The bicycle turns with the ring, though never quite edge on. Its passengers face the house.
 fn draw_act(pen: Pen, act: Act, spot: Point, angle: F64, size: F64) {
   bicycle = act.bicycle()
-  heading = Point(angle.cos(), foreshortening * angle.sin())
+  facing = F64(1).copysign(angle.cos())
+  heading = Point(facing * max(angle.cos().abs(), 0.3), foreshortening * angle.sin())
   saddle_x = bicycle.place(saddle).x
   ink.placed(pen, spot, 0.0, size, () => {
     pen.transform(heading.x, heading.y, 0, 1, -saddle_x * heading.x, -saddle_x * heading.y)
     machine.draw(pen, bicycle)
   })
 
-  facing = F64(1).copysign(heading.x)
   ink.placed(pen, spot, 0.0, size, () => {
     pen.transform(facing, 0, 0, 1, -saddle_x * facing, 0)
     people.draw(pen, act.figures())

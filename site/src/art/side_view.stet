@@ -1,12 +1,12 @@
 // The large picture, in which wheel meets road.
 import ../act { Act }
 import ../figure { Figure }
-import ../point { mix }
+import ../point { Point, mix }
 import ../road { wheelbase }
 import ../tower
 import ./camera { Camera, aspect_of }
 import ./humps
-import ./ink { Pen }
+import ./ink { Pen, black, gold, paper }
 import ./machine
 import ./people
 import ./tent
@@ -15,8 +15,10 @@ const middle = -wheelbase / 2.0
 const bottom = -0.48
 const narrowest = 4.4
 
-// The camera pulls back as the tower grows, but only so far, since the wheels have to stay large.
-const tallest = 7.2
+// The camera pulls back as the tower grows, but only so far. Once the wheels start to look small,
+// a close-up of the front one slides in.
+const tallest = 9.0
+const close_up_from = 5.8
 
 pub fn draw(pen: Pen, act: Act) {
   aspect = aspect_of(pen)
@@ -29,6 +31,32 @@ pub fn draw(pen: Pen, act: Act) {
   camera = Camera(middle, bottom, height, aspect)
   camera.aim(pen)
   draw_scene(pen, camera, act)
+
+  arrival = (2.0 * (for_tower - close_up_from)).clamp(0.0, 1.0) - (act.tumble()?.share else 0.0)
+  if arrival > 0.0 { draw_close_up(pen, close_up_area(camera, arrival), act) }
+}
+
+// `arrival` runs from 0, when the close-up is off to the left, to 1 when it's in place.
+fn close_up_area(camera: Camera, arrival: F64) -> Camera {
+  size = min(0.32 * camera.width(), 0.5 * camera.height())
+  left = camera.left + size * mix(-1.1, 0.08, arrival)
+  top = camera.top - 0.09 * camera.height()
+  Camera { left, right: left + size, bottom: top - size, top }
+}
+
+fn draw_close_up(pen: Pen, area: Camera, act: Act) {
+  for (border, color) in [(0.035, black), (0.025, gold), (0.008, black)] {
+    area.fill(pen, -border * area.width(), color)
+  }
+
+  road = act.road()
+  lens = Camera(0.0, bottom, 2.2, 1.0)
+  lens.inset(pen, area, () => {
+    lens.fill(pen, 0.0, paper)
+    humps.draw(pen, lens, road)
+    humps.draw_axle_path(pen, lens, road)
+    machine.draw(pen, act.bicycle())
+  })
 }
 
 pub fn frame_everyone(figures: [Figure], aspect: F64) -> Camera {
