@@ -98,7 +98,7 @@ h1 {
 }
 
 .placard h2 { color: var(--gold); font-size: 1.35em; text-transform: uppercase }
-.placard .primary { border-color: var(--paper); font-size: 1.25em }
+.placard .primary { margin-top: 6px; border-color: var(--paper); font-size: 1.25em }
 
 .handlebars { display: flex; grid-area: bars; gap: 10px; user-select: none; -webkit-user-select: none }
 .lever { flex: none; flex-direction: column; gap: 0; width: clamp(72px, 9vw, 130px); touch-action: none }
@@ -121,16 +121,17 @@ h1 {
 .astray .cue { color: var(--paper) }
 .track { position: relative; height: 26px; background: var(--red) }
 .notch { height: 100%; margin: auto; background: var(--gold) }
-.legend { display: flex; justify-content: space-between; color: var(--straw); font-size: 11px }
+.legend { display: flex; justify-content: space-between; gap: 8px; color: var(--straw); font-size: 11px }
+.legend :last-child { text-align: end }
 
 .needle {
   position: absolute;
-  top: 0;
-  width: 26px;
-  height: 26px;
+  top: 50%;
+  width: min(26px, 9%);
+  aspect-ratio: 1;
   border: var(--rule);
   background: var(--paper);
-  transform: translateX(-50%) rotate(45deg);
+  transform: translate(-50%, -50%) rotate(45deg);
   transition: left 50ms linear;
 }
 
@@ -167,7 +168,7 @@ h1 {
   color: var(--paper);
 }
 
-.finale::backdrop { background: repeating-conic-gradient(#35100cf5 0 7.5deg, #4d1010f5 0 15deg) }
+.finale::backdrop { background: repeating-conic-gradient(var(--black) 0 7.5deg, #4d1010 0 15deg) }
 .finale > * { margin: 0 }
 .finale canvas { flex: none; width: min((100dvh - 40px) / 1.4, 100vw - 320px); box-shadow: 0 0 14px #000 }
 .finale h2 { color: var(--gold); font-size: 24px; text-transform: uppercase }
@@ -176,3 +177,57 @@ h1 {
 .finale .primary { border-color: var(--paper); font-size: 1.3em }
 .finale [role="status"] { min-height: 1.5em }
 .box-office { display: grid; gap: clamp(4px, 1.6vh, 14px); width: 250px; text-align: center }
+
+/* On an upright screen the stage takes the full width, and the handlebars sit under the thumbs. */
+@media (orientation: portrait) {
+  main {
+    grid-template:
+      "billing billing" auto
+      "side side" minmax(0, 1fr)
+      "ring score" max(172px, 24dvh)
+      "bars bars" auto / minmax(0, 1fr) minmax(0, 1fr);
+    gap: 6px;
+    padding: 10px;
+    border-width: 4px;
+  }
+
+  /* Two lines are kept for every headline, so that the stage doesn't jump. */
+  h1 { display: grid; align-content: center; height: 2.2em; font-size: min(6.4vw, 4vh) }
+  .herald { letter-spacing: 0.04em; white-space: nowrap }
+  .scoreboard dl { display: grid; grid-template-columns: 1fr 1fr; gap: 12px 4px }
+
+  .placard {
+    grid-area: 3 / 1 / 4 / 3;
+    align-content: center;
+    align-self: end;
+    gap: 4px;
+    min-height: 100%;
+    padding: 8px 12px;
+    font-size: clamp(12px, 2.2vw, 18px);
+  }
+
+  .gauge { padding-inline: 16px }
+  .legend { font-size: 9px }
+
+  .finale { flex-direction: column; gap: 10px; padding-block: 8px }
+  .finale canvas { width: min((100dvh - 260px) / 1.4, 100vw - 32px) }
+  .box-office { width: min(100vw - 32px, 480px) }
+}
+
+/* A phone on its side has no height to spare. */
+@media (orientation: landscape) and (max-height: 480px) {
+  main { gap: 4px; padding: 8px; border-width: 3px }
+  .herald, .boast, .legend { display: none }
+  .lever svg { width: 28px; height: 28px }
+  .gauge { gap: 6px }
+  .scoreboard { padding-block: 0 }
+  .placard { align-content: center; min-height: 100%; font-size: 12px }
+  .box-office { width: 340px }
+}
+
+@media (orientation: portrait), (max-height: 480px) {
+  .box-office { grid-template-columns: 1fr 1fr; gap: 8px }
+  .box-office > :not(button) { grid-column: 1 / 3 }
+  .finale h2 { font-size: 20px }
+  .finale .box-office button { min-height: 42px; padding: 2px 6px; font-size: 12px; white-space: normal }
+}

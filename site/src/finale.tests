@@ -54,3 +54,23 @@ test "a button that is held until the poster covers it doesn't steer the next ri
   tab.click("Ride again")
   expect tab.count(css(".held")) == 0
 }
+
+fn is_on_screen(tab: BrowserTab, target: Str, width: Int, height: Int) -> Bool {
+  tab.bounding_boxes(target).all(box => {
+    box.x >= 0.0
+      and box.y >= 0.0
+      and box.x + box.width <= F64(width)
+      and box.y + box.height <= F64(height)
+  })
+}
+
+test "the ride and its poster fit a phone, either way up" {
+  (width, height) = each((360, 660), (800, 360))
+  tab = open_show()
+  tab.resize(width, height)
+  expect is_on_screen(tab, css("button, canvas"), width, height)
+  expect not tab.overflows_horizontally(css("html, .scoreboard, .gauge"))
+  set_off(tab)
+  fall_off(tab)
+  expect is_on_screen(tab, css("dialog button, #poster"), width, height)
+}
