@@ -15,10 +15,10 @@ var listener = shortcuts.Listener()
 
 fn press_key(event: KeyEvent) {
   if @listener.press(event, toolbar.commands) is some(command) { toolbar.run(command) }
-  if not show.is_under_way or event.ctrl or event.alt or event.meta { return }
+  if event.ctrl or event.alt or event.meta { return }
   way = controls.steer_for_key(event.code) else return
   event.prevent_default()
-  controls.hold(:keyboard(event.code), way)
+  show.steer(:keyboard(event.code), way)
 }
 
 view Page() {

@@ -21,7 +21,7 @@ view Lever(way: Steer, label: Str, children: view()) {
     class.held={controls.steer == way}
     aria-label={label}
     tabindex="-1"
-    on.pointerdown={if event.button == 0 { controls.hold(:pointer(event.id), way) }}
+    on.pointerdown={if event.button == 0 { show.steer(:pointer(event.id), way) }}
     on.pointermove={}
     on.pointerup={controls.release(:pointer(event.id))}
     on.pointercancel={controls.release(:pointer(event.id))}

@@ -2,7 +2,8 @@
 import storage
 import ./act { Act }
 import ./band { Speaker }
-import ./controls
+import ./controls { Grip }
+import ./ride { Steer }
 import ./ring { RingNumber }
 import ./score
 import ./venue
@@ -34,6 +35,12 @@ pub fn start(number: RingNumber) {
   @act = Act(number)
   @is_new_record = false
   @phase = :poised
+}
+
+// Whoever grabs the handlebars from the understudy means to ride.
+pub fn steer(grip: Grip, way: Steer) {
+  if @phase == :waiting { start(@ring_number) }
+  controls.hold(grip, way)
 }
 
 pub fn leave_ring() {

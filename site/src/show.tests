@@ -74,3 +74,10 @@ test "the band can be silenced by its button or its key, and stays so" {
   wait(1s)
   expect tab.is_visible("Turn sound off") and not Speaker.sound.calls.is_empty()
 }
+
+test "steering on the first screen takes over from the understudy" {
+  tab = open_show()
+  wait(2s)
+  if each(true, false) { tab.press("left") } else { tab.click("Swing out") }
+  expect text_of(tab, ".cue") == "Ready…" and text_of(tab, "#humps") == "0"
+}
