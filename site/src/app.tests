@@ -82,3 +82,32 @@ test "the ring shows the smooth line only where it has been found" {
   set_off(tab)
   expect ink_on_line(tab, 5) != ink.gold
 }
+
+// The side view is 4 sides high, and starts 0.48 below the dips. A hub is gold with a black pin.
+fn hubs_are_level(tab: BrowserTab) -> Bool {
+  box = tab.bounding_box(css(".side-view canvas"))
+  y = 1.0 - (0.48 + 0.7071) / 4.0
+  [-0.8814, 0.8814].all(offset => {
+    x = 0.5 + offset / 4.0 * box.height / box.width
+    inks = [y - 0.012, y, y + 0.012].map(it => ink_at(tab, ".side-view canvas", x, it))
+    inks == [ink.gold, ink.black, ink.gold]
+  })
+}
+
+test "the hubs are drawn dead level on the smooth line, and not off it" {
+  tab = open_show()
+  for _ in 0..12 {
+    wait(200ms)
+    expect hubs_are_level(tab)
+  }
+
+  set_off(tab)
+  tab.key_down("right")
+  wait(4s)
+  expect not hubs_are_level(tab)
+}
+
+test "the page survives a visitor who presses everything" {
+  set_time_limit(120s)
+  open_show().run_random_steps(40)
+}

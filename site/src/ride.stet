@@ -37,6 +37,8 @@ pub type Ride {
   claim 0 <= @silky_humps <= @humps
   claim 0 <= @progress <= @crossing.length
   claim 0 <= @wobble <= breaking_point
+  // A corner that misses its dip does so by over a twenty-fifth of a side, which can be seen.
+  claim @crossing.exit == 0 or @crossing.exit.abs() * 25 > side
 
 pub fn Ride.new(take ring: Ring) -> Ride {
   radius = ring.line_at(0)
@@ -67,6 +69,22 @@ pub fn Ride.hump_seconds(self) -> F64 { F64(@crossing.length) / F64(@speed() * t
 pub fn Ride.tick(edit self, steer: Steer) {
   // The tower only wobbles more when a corner has missed its dip.
   claim if @wobble > old @wobble { old @crossing.exit != 0 }
+
+  // The bicycle never stands still, and steers by no more than a step.
+  claim @has_fallen() or @humps > old @humps or @progress > old @progress
+  claim (@radius - old @radius).abs() <= 1
+
+  // Each hump is the ring's own, and the wheel meets it as the last one left it.
+  claim if @humps > old @humps {
+    @crossing == Crossing(old @crossing.exit, @ring.hump_length(@humps, @radius))
+  } else {
+    @crossing == old @crossing
+  }
+
+  // Every miss is felt in full.
+  claim if @humps > old @humps and @crossing.entry != 0 {
+    @wobble == old @wobble + jolt(@crossing.entry, old @acrobats())
+  }
 
   // Acrobats arrive one at a time, and only as a lap ends.
   claim if @humps > old @humps and @humps % humps_per_lap == 0 {

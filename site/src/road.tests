@@ -90,3 +90,9 @@ test "a wheel doesn't jump as it passes from one hump to the next" (
   expect leaving.angle.is_near(entering.angle, 1e-6)
   expect leaving.axle.y.is_near(entering.axle.y, 1e-6)
 }
+
+test "a hump that only nearly matches moves the axle by under a hundredth of a side" (along: u8) {
+  road = road_of([Crossing(0, each(9600, 10_400)); 5])
+  x = mix(road.humps[2].left, road.humps[2].right(), F64(along) / 255.0)
+  expect road.wheel_at(x).axle.y.is_near(level, 0.01)
+}
