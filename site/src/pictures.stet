@@ -18,6 +18,8 @@ pub view Picture(angle: Angle) {
 fn animate(canvas: HTMLCanvasElement, angle: Angle) {
   pen = canvas.get_context("2d") else return
   loop {
+    // The poster hides the pictures, so there is no point in drawing them behind it.
+    await until show.phase != :frozen
     match_screen(canvas)
     match angle {
       :side => side_view.draw(pen, show.act)
