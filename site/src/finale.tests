@@ -1,4 +1,4 @@
-import test_tabs { BrowserTab, becomes_true, css }
+import test_tabs { BrowserTab, becomes_true, css, wait }
 import ./art/ink
 import ./band { Speaker }
 import ./helpers { Silence, fall_off, ink_at, open_show, set_off, text_of }
@@ -11,6 +11,7 @@ fn name_inks(tab: BrowserTab) -> List<Text> {
 }
 
 test "a tumble freezes into a poster of that ride, which can be signed and saved" {
+  set_time_limit(120s)
   tab = open_show()
   set_off(tab)
   fall_off(tab)
@@ -24,7 +25,10 @@ test "a tumble freezes into a poster of that ride, which can be signed and saved
   expect tab.name_of(css("#poster")).starts_with("ZOÉ in ")
   expect name_inks(tab).all(color => color == ink.paper)
 
+  // The browser encodes the picture in real time, which the page's simulated clock can't bound.
   tab.click("Save poster")
+  while text_of(tab, "dialog [role=status]").is_empty() { wait(100ms) }
+  expect text_of(tab, "dialog [role=status]") == "Hot off the press."
   [file] = tab.downloads() else panic("there should be one download")
   expect file.name == "square-wheel-ring-1.png" and file.body[1..4] == "PNG".bytes
 }
