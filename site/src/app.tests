@@ -1,7 +1,7 @@
 import test_tabs { BrowserTab, css, wait }
 import ./ring { Ring }
 import ./art/ink
-import ./helpers { ink_at, needle, open_show, set_off, text_of }
+import ./helpers { ink_at, needle, open_show, percent_in_style, set_off, text_of }
 
 with test_tabs
 
@@ -25,6 +25,41 @@ test "straying turns the humps red, and the gauge says to swing the other way" {
   wait(3s)
   expect needle(tab) == end and text_of(tab, ".cue") == cue
   expect hump_inks(tab).has(ink.red) and not hump_inks(tab).has(ink.gold)
+}
+
+test "the diamond is on the gold just when the cue asks for no steering" {
+  tab = open_show()
+  set_off(tab)
+  reach = percent_in_style(tab, ".notch") / 2.0
+  expect reach.is_near(50.0 * 400.0 / 3000.0, 0.001)
+  var seen = Set<Bool>()
+  for _ in 0..20 {
+    is_on_gold = (needle(tab) - 50.0).abs() <= reach
+    expect is_on_gold != text_of(tab, ".cue").contains("Swing")
+    seen.add(is_on_gold)
+    wait(100ms)
+  }
+
+  expect seen.size == 2
+}
+
+// The first dip is under the front hub as a ride starts, and the others pass through there.
+fn is_star_under_front_hub(tab: BrowserTab) -> Bool {
+  box = tab.bounding_box(css(".side-view canvas"))
+  ink_at(tab, ".side-view canvas", 0.5 + 0.22 * box.height / box.width, 0.9575) == ink.gold
+}
+
+test "only a dip that caught its corner gets a star" {
+  tab = open_show()
+  tab.click("Ride!")
+  wait(500ms)
+  expect is_star_under_front_hub(tab)
+  tab.key_down("right")
+  wait(3s)
+  for _ in 0..20 {
+    wait(100ms)
+    expect not is_star_under_front_hub(tab)
+  }
 }
 
 test "the latest key steers, and the earlier one takes over when it's let go" {

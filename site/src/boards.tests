@@ -1,6 +1,6 @@
 import test_tabs { css, wait }
 import ./band { Speaker }
-import ./helpers { Silence, obey_cue, open_show, set_off, text_of }
+import ./helpers { Silence, obey_cue, open_show, percent_in_style, set_off, text_of }
 
 with test_tabs, Speaker = Silence {}
 
@@ -34,4 +34,5 @@ test "each of the worst clunks adds six percent to a lone rider's wobble" {
 
   expect readings[1].1 - readings[0].1 == 6 * (readings[1].0 - readings[0].0)
   expect readings[1].1 > readings[0].1
+  expect percent_in_style(tab, ".tube div") == F64(readings[1].1)
 }

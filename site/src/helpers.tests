@@ -26,9 +26,13 @@ pub fn set_off(tab: BrowserTab) {
 pub fn text_of(tab: BrowserTab, selector: Str) -> Text { tab.texts(css(selector)).join(" | ") }
 
 // Where the gauge's needle is, from 0 at the left to 100 at the right.
-pub fn needle(tab: BrowserTab) -> F64 {
-  style = tab.attribute(css(".needle"), "style") else panic("the needle has no style")
-  style.replace("left:", "").cut('%').0.trim().to_float() else panic("can't read {style}")
+pub fn needle(tab: BrowserTab) -> F64 { percent_in_style(tab, ".needle") }
+
+// Reads a style such as "width: 40%".
+pub fn percent_in_style(tab: BrowserTab, selector: Str) -> F64 {
+  style = tab.attribute(css(selector), "style") else panic("{selector} has no style")
+  amount = style.cut(':').1 else panic("can't read {style}")
+  amount.cut('%').0.trim().to_float() else panic("can't read {style}")
 }
 
 // The ink at a point of a canvas, where `x` and `y` are shares of its width and height.
