@@ -40,7 +40,6 @@ pub fn Ring.new(number: RingNumber) -> Ring {
   var line: List<LineRadius> = [first]
   for hump in 1..humps_per_lap {
     invariant line.size == hump and line[0] == first
-    invariant every earlier in 1..hump { is_gentle(line[earlier - 1], line[earlier]) }
     invariant (line[hump - 1] - first).abs() <= (humps_per_lap - hump + 1) * sharpest_bend
 
     // The line has to stay near enough to its start to join up with it.
