@@ -16,13 +16,24 @@ test "slow fingers that obey the cue ride twelve laps without a clunk" (number: 
   expect ride.silky_humps == 12 * humps_per_lap
 }
 
-test "the cue brings a stray back into step within a third of a lap" (number: RingNumber) {
-  astray = each(Steer.inward, Steer.outward)
+fn expect_recovery(number: RingNumber, astray: Steer) {
   var ride = Ride(Ring(number))
   while ride.humps < 4 { hold(edit ride, astray) }
+
   expect ride.wobble > 0
   expect cue(ride).steps == -astray.steps
 
-  while ride.humps < 15 and not ride.has_fallen() { hold(edit ride, cue(ride)) }
-  expect ride.crossing.entry == 0 and ride.crossing.exit == 0
+  while ride.humps < humps_per_lap {
+    hold(edit ride, cue(ride))
+    expect not ride.has_fallen()
+    if ride.humps >= 16 { expect ride.crossing.entry == 0 and ride.crossing.exit == 0 }
+  }
+}
+
+test "the cue brings a stray back into step within twelve humps, to stay" (number: RingNumber) {
+  expect_recovery(number, each(:inward, :outward))
+}
+
+test "it does so even where the line runs from the rider, and then doubles back" {
+  expect_recovery(2999, :inward)
 }
