@@ -1,7 +1,7 @@
 import test_tabs { BrowserTab, css, wait }
 import ./ring { Ring }
 import ./art/ink
-import ./helpers { ink_at, needle, open_show, percent_in_style, set_off, text_of }
+import ./helpers { ink_at, needle, obey_cue, open_show, percent_in_style, set_off, text_of }
 
 with test_tabs
 
@@ -33,11 +33,12 @@ test "the diamond is on the gold just when the cue asks for no steering" {
   reach = percent_in_style(tab, ".notch") / 2.0
   expect reach.is_near(50.0 * 400.0 / 3000.0, 0.001)
   var seen = Set<Bool>()
-  for _ in 0..20 {
+  for step in 0..30 {
     is_on_gold = (needle(tab) - 50.0).abs() <= reach
     expect is_on_gold != text_of(tab, ".cue").contains("Swing")
     seen.add(is_on_gold)
-    wait(100ms)
+    if step == 15 { tab.key_down("left") }
+    if step < 15 { obey_cue(tab, 1) } else { wait(100ms) }
   }
 
   expect seen.size == 2

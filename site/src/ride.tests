@@ -46,3 +46,10 @@ test "a rider who holds one course falls within two laps" (number: ring.RingNumb
   while not ride.has_fallen() and ride.acrobats() < 2 { ride.tick(steer) }
   expect ride.has_fallen()
 }
+
+test "even the gentlest ring has to be steered" {
+  var ride = Ride(Ring(1370))
+  while not ride.has_fallen() and ride.acrobats() < 2 { ride.tick(:straight) }
+
+  expect ride.has_fallen()
+}

@@ -77,7 +77,7 @@ data Wave { per_lap: F64, height: F64, shift: F64 }
 fn wavy_line(number: RingNumber) -> List<LineRadius> {
   var rng = random.new(number)
   var waves = List<Wave>()
-  for (per_lap, lowest, highest) in [(1.0, 40, 120), (2.0, 55, 95), (3.0, 10, 45)] {
+  for (per_lap, lowest, highest) in [(1.0, 70, 120), (2.0, 70, 95), (3.0, 10, 45)] {
     waves.push(Wave { per_lap, height: F64(rng.between(lowest, highest)), shift: rng.float() })
   }
 
