@@ -39,6 +39,8 @@ pub type Ride {
   claim 0 <= @wobble <= breaking_point
   // A corner that misses its dip does so by over a twenty-fifth of a side, which can be seen.
   claim @crossing.exit == 0 or @crossing.exit.abs() * 25 > side
+  // A fall stops the bicycle on the very corner that missed.
+  claim if @wobble == breaking_point { @progress == @crossing.length and @crossing.exit != 0 }
 
 pub fn Ride.new(take ring: Ring) -> Ride {
   radius = ring.line_at(0)
@@ -48,7 +50,11 @@ pub fn Ride.new(take ring: Ring) -> Ride {
 // One acrobat joins after each lap.
 pub fn Ride.acrobats(self) -> Int { @humps / humps_per_lap }
 
-pub fn Ride.has_fallen(self) -> Bool { @wobble == breaking_point }
+pub fn Ride.has_fallen(self) -> Bool {
+  claim result == (@wobble >= breaking_point)
+
+  @wobble == breaking_point
+}
 
 pub fn Ride.share_of_hump(self) -> F64 { F64(@progress) / F64(@crossing.length) }
 
@@ -66,9 +72,29 @@ fn Ride.speed(self) -> Int {
 
 pub fn Ride.hump_seconds(self) -> F64 { F64(@crossing.length) / F64(@speed() * ticks_per_second) }
 
+// The front wheel reaches the end of its hump in the next tick, which brings a corner down.
+spec fn is_landing(ride: Ride) -> Bool {
+  not ride.has_fallen() and ride.progress + ride.speed() >= ride.crossing.length
+}
+
 pub fn Ride.tick(edit self, steer: Steer) {
+  spec lands = is_landing(old self)
+  spec miss = old @crossing.exit
+
   // The tower only wobbles more when a corner has missed its dip.
   claim if @wobble > old @wobble { old @crossing.exit != 0 }
+
+  // The wobble changes only as a corner lands, and the last jolt is no larger than any other.
+  claim if not lands { @wobble == old @wobble }
+  claim if lands and miss == 0 { @wobble == max(old @wobble - forgiveness, 0) }
+  claim if lands and miss != 0 {
+    @wobble == min(old @wobble + jolt(miss, old @acrobats()), breaking_point)
+  }
+
+  // A fall doesn't come out of the blue. It takes 32 acrobats for one clunk to fill an empty bar,
+  // and 15 for it to fill half of one.
+  claim if old @wobble == 0 and old @acrobats() < 32 { not @has_fallen() }
+  claim if 2 * old @wobble <= breaking_point and old @acrobats() < 15 { not @has_fallen() }
 
   // The bicycle never stands still, and steers by no more than a step.
   claim @has_fallen() or @humps > old @humps or @progress > old @progress
@@ -107,12 +133,15 @@ pub fn Ride.tick(edit self, steer: Steer) {
 }
 
 fn Ride.land_corner(edit self) {
+  proved require @progress == @crossing.length
+
   change = if @crossing.exit == 0 { -forgiveness } else { jolt(@crossing.exit, @acrobats()) }
   @wobble = (@wobble + change).clamp(0, breaking_point)
 }
 
 fn Ride.enter_next_hump(edit self, progress: Int) {
   require 0 <= progress < top_speed
+  proved require not @has_fallen()
 
   next = Crossing(@crossing.exit, @length_ahead(1))
   @humps += 1
@@ -123,4 +152,8 @@ fn Ride.enter_next_hump(edit self, progress: Int) {
 
 pub proof fn each_acrobat_magnifies_a_jolt(miss: Miss, acrobats: u32) {
   claim if miss != 0 { jolt(miss, Int(acrobats) + 1) > jolt(miss, acrobats) > 0 }
+
+  // Each adds half of what a lone rider feels, so there's no height at which jolts turn deadly.
+  claim jolt(miss, 0) == 2 * miss.abs()
+  claim jolt(miss, Int(acrobats) + 1) - jolt(miss, acrobats) == miss.abs()
 }

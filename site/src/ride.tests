@@ -27,6 +27,13 @@ test "the same miss shakes a taller tower more" {
   expect (ride.wobble, ride.humps, ride.silky_humps) == (wobble, humps + 1, 0)
 }
 
+test "the smallest clunk doesn't fell even a very tall tower" {
+  (acrobats, wobble) = each((13, 6015), (40, 16_842), (247, 99_849))
+  var ride = about_to_land(acrobats * humps_per_lap, each(401, -401), 0)
+  ride.tick(:straight)
+  expect ride.wobble == wobble and not ride.has_fallen()
+}
+
 test "a corner in its dip calms the tower" {
   var ride = about_to_land(5, 0, 10_000)
   ride.tick(:straight)
