@@ -7,6 +7,9 @@ pub const catch_width = 400
 // A wheel that is this far out of step skids, and gets no further out.
 pub const worst_miss = 3000
 
+// The player is told that these are 4% and 30% of a side.
+claim 100 * catch_width == 4 * side and 100 * worst_miss == 30 * side
+
 // How far before its dip a corner comes down. It's negative for a corner that comes down late, and
 // zero when the wheel is in step.
 pub type Miss = Int where -worst_miss <= it <= worst_miss
@@ -26,6 +29,11 @@ pub fn Crossing.new(entry: Miss, length: Length) -> Crossing {
   // A corner drops into its dip if it's near enough, and otherwise misses by enough to see.
   claim (result.exit == 0) == ((entry + length - side).abs() <= catch_width)
   claim result.exit == 0 or result.exit.abs() * 25 > side
+
+  // A miss is as large as the misfits that made it, up to the point where the wheel skids.
+  claim if result.exit != 0 {
+    result.exit == (entry + length - side).clamp(-worst_miss, worst_miss)
+  }
 
   // The only way back into step is to swing the other way. Matching humps won't do it.
   claim if entry > catch_width and length >= side { result.exit >= entry }

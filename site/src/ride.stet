@@ -1,6 +1,6 @@
 // The rules of a ride: steering, rolling, jolts, acrobats and the fall. They use whole numbers and
 // a fixed tick, so a ride goes the same way on every screen.
-import ./crossing { Crossing, Miss, perfect }
+import ./crossing { Crossing, Miss, catch_width, perfect }
 import ./ring { Length, Radius, Ring, humps_per_lap, inner_curb, rail, side }
 
 pub const ticks_per_second = 250
@@ -43,6 +43,8 @@ pub type Ride {
   claim if @wobble == breaking_point { @progress == @crossing.length and @crossing.exit != 0 }
 
 pub fn Ride.new(take ring: Ring) -> Ride {
+  claim result.ring == ring and result.humps == 0 and result.progress == 0
+
   radius = ring.line_at(0)
   Ride { ring, radius }
 }
@@ -62,11 +64,19 @@ pub fn Ride.share_of_hump(self) -> F64 { F64(@progress) / F64(@crossing.length) 
 pub fn Ride.length_ahead(self, ahead: Int) -> Length { @ring.hump_length(@humps + ahead, @radius) }
 
 // How the next hump will end, if the bicycle steers no further. It's the first that can be changed.
-pub fn Ride.aim(self) -> Miss { crossing.aim(@crossing.exit, @length_ahead(1)) }
+pub fn Ride.aim(self) -> Miss {
+  // It's near enough for the dip just when the corner will drop in, and is otherwise the very miss.
+  spec next = Crossing(@crossing.exit, @ring.hump_length(@humps + 1, @radius))
+  claim next.exit == if result.abs() <= catch_width { 0 } else { result }
+
+  crossing.aim(@crossing.exit, @length_ahead(1))
+}
 
 pub fn jolt(miss: Miss, acrobats: Int) -> Int { miss.abs() * (2 + acrobats) }
 
 fn Ride.speed(self) -> Int {
+  claim 0 < result <= top_speed
+
   min(first_speed + @acrobats() * speed_gain_per_lap, top_speed)
 }
 
@@ -100,7 +110,25 @@ pub fn Ride.tick(edit self, steer: Steer) {
   claim @has_fallen() or @humps > old @humps or @progress > old @progress
   claim (@radius - old @radius).abs() <= 1
 
+  // It goes the way that it's steered, unless the curb or the rail is in the way.
+  claim if not old @has_fallen() {
+    match steer {
+      :inward => @radius == max(old @radius - 1, inner_curb)
+      :straight => @radius == old @radius
+      :outward => @radius == min(old @radius + 1, rail)
+    }
+  }
+
+  // A hump counts once its corner has landed without a fall, and no ground is lost at a dip.
+  claim if lands and not @has_fallen() {
+    @humps == old @humps + 1 and @progress == old @progress + old @speed() - old @crossing.length
+  } else {
+    @humps == old @humps and @progress == min(old @progress + old @speed(), @crossing.length)
+  }
+  claim @silky_humps == old @silky_humps + (if lands and miss == 0 { 1 } else { 0 })
+
   // Each hump is the ring's own, and the wheel meets it as the last one left it.
+  claim identical(@ring, old @ring)
   claim if @humps > old @humps {
     @crossing == Crossing(old @crossing.exit, @ring.hump_length(@humps, @radius))
   } else {
@@ -156,4 +184,8 @@ pub proof fn each_acrobat_magnifies_a_jolt(miss: Miss, acrobats: u32) {
   // Each adds half of what a lone rider feels, so there's no height at which jolts turn deadly.
   claim jolt(miss, 0) == 2 * miss.abs()
   claim jolt(miss, Int(acrobats) + 1) - jolt(miss, acrobats) == miss.abs()
+}
+
+pub proof fn speeds_up_for_eight_laps(earlier: Ride, later: Ride) {
+  claim (earlier.speed() < later.speed()) == (earlier.acrobats() < min(later.acrobats(), 8))
 }

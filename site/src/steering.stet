@@ -35,5 +35,15 @@ pub proof fn starts_on_line(ring: Ring) { claim is_on_line(Ride(ring)) }
 pub fn tick_along_line(edit ride: Ride) {
   claim if is_on_line(old ride) { is_on_line(ride) }
 
+  // It doesn't get there by standing still, by swerving as no player can, or by changing the ring.
+  claim if is_on_line(old ride) {
+    ride.humps > old ride.humps or ride.progress > old ride.progress
+  }
+
+  claim (ride.radius - old ride.radius).abs() <= 1 and identical(ride.ring, old ride.ring)
+  claim if is_on_line(old ride) and ride.humps > old ride.humps {
+    ride.radius == ride.ring.line_at(ride.humps)
+  }
+
   ride.tick(follow_line(ride))
 }

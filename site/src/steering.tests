@@ -37,3 +37,14 @@ test "the cue brings a stray back into step within twelve humps, to stay" (numbe
 test "it does so even where the line runs from the rider, and then doubles back" {
   expect_recovery(2999, :inward)
 }
+
+test "the bicycle speeds up for eight laps, and then holds its pace" {
+  var ride = Ride(Ring(1)), ticks = [0; 12]
+  while ride.acrobats() < 12 {
+    ticks[ride.acrobats()] += 1
+    tick_along_line(edit ride)
+  }
+
+  tenths = ticks.map(count => (10 * count + ticks_per_second / 2) / ticks_per_second)
+  expect tenths == [188, 178, 168, 160, 152, 145, 139, 133, 128, 128, 128, 128]
+}
