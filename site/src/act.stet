@@ -3,7 +3,7 @@ import ./bicycle { Bicycle }
 import ./crossing { Crossing, perfect }
 import ./figure { Figure }
 import ./ride { Ride, Steer, breaking_point, ticks_per_second }
-import ./ring { Radius, Ring, RingNumber, humps_per_lap }
+import ./ring { Radius, Ring, RingNumber, humps_per_lap, side }
 import ./road { Road, humps_in_sight }
 import ./steering
 import ./tower { Sway }
@@ -29,6 +29,11 @@ pub type Act {
   spare_ms: F64 = 0.0,
   tumble_ms: F64 = 0.0,
 }
+  claim @marks.size == humps_per_lap and @behind.size == humps_in_sight
+  claim 0 <= @sway <= breaking_point
+  // The tower sways no more than the bar shows, but for a moment after a dip has calmed it. That's
+  // over before the wheel has rolled a quarter of a side.
+  claim @sway <= @ride.wobble + max(side / 4 - @ride.progress, 0)
 
 pub fn Act.new(number: RingNumber) -> Act {
   marks = List.filled_by(humps_per_lap, hump => Mark { is_found: hump == 0 })
@@ -69,7 +74,38 @@ pub fn Act.advance(edit self, ms: F64, rider: Rider) {
   }
 }
 
+spec fn after_tick(ride: Ride, steer: Steer) -> Ride {
+  var later = ride
+  later.tick(steer)
+  later
+}
+
 fn Act.tick(edit self, rider: Rider) {
+  spec steered = match rider {
+    :understudy => steering.follow_line(old @ride)
+    :player(steer) => steer
+  }
+
+  spec ridden = after_tick(old @ride, steered)
+  spec is_new_hump = ridden.humps > old @ride.humps
+
+  // The act neither helps nor hinders the player, and the understudy has just the same controls.
+  claim identical(@ride, ridden)
+
+  // The sway closes on the wobble, from below or from above, and never overshoots.
+  claim min(old @sway, @ride.wobble) <= @sway <= max(old @sway, @ride.wobble)
+  claim @sway == @ride.wobble or (@sway - old @sway).abs() == sway_change_per_tick
+
+  // The road behind is the one that was ridden.
+  claim @behind == if is_new_hump { old @behind[1..] + [old @ride.crossing] } else { old @behind }
+
+  // A hump is found by rolling onto it where it fits, and in no other way. It then stays found.
+  claim every hump in 0..humps_per_lap {
+    is_entered = is_new_hump and hump == @ride.humps % humps_per_lap
+    @marks[hump].is_found
+      == ((old @marks)[hump].is_found or (is_entered and crossing.fits(@ride.crossing.length)))
+  }
+
   (humps, under_wheel) = (@ride.humps, @ride.crossing)
   match rider {
     :understudy => steering.tick_along_line(edit @ride)

@@ -1,4 +1,6 @@
 import ./act { Act }
+import ./ride { Steer }
+import ./steering
 
 fn after_laps(laps: Int) -> Act {
   var act = Act(5)
@@ -39,4 +41,45 @@ test "a misfit throws each acrobat further than the one below" {
   }
 
   for story in 1..5 { expect furthest[story] > furthest[story - 1] }
+}
+
+// The furthest that anyone leans in two seconds of the understudy's riding. An acrobat who is still
+// somersaulting in, as a lap begins, doesn't count.
+fn furthest_lean(edit act: Act) -> F64 {
+  var furthest = 0.0
+  for _ in 0..50 {
+    act.advance(40.0, :understudy)
+    landed = (act.ride.humps - 2) / humps_per_lap
+    for performer in act.figures()[..=landed] { furthest = max(furthest, performer.lean.abs()) }
+  }
+
+  furthest
+}
+
+test "a shaken tower rocks less as the wobble drains, and is still once it has gone" {
+  var act = after_laps(2)
+  astray = each(Steer.inward, Steer.outward)
+  while act.ride.wobble < 15_000 { act.advance(4.0, :player(astray)) }
+
+  // Once the misfits are well behind both wheels, only the wobble is left to move the tower.
+  silky_humps = act.ride.silky_humps
+  while act.ride.silky_humps < silky_humps + 2 { act.advance(4.0, :player(steering.cue(act.ride))) }
+  act.advance(3000.0, :understudy)
+
+  var earlier = furthest_lean(edit act)
+  expect act.ride.wobble > 0 and earlier > 0.02
+  while act.ride.wobble > 0 {
+    later = furthest_lean(edit act)
+    expect later < earlier
+    earlier = later
+  }
+
+  act.advance(100.0, :understudy)
+  expect furthest_lean(edit act) < 1e-9
+}
+
+test "a tower of a hundred is as still on the smooth line as any other" {
+  var act = after_laps(100)
+  act.advance(1000.0, :understudy)
+  expect act.figures().size == 101 and furthest_lean(edit act) < 1e-9
 }
