@@ -1,6 +1,8 @@
 // Steps and readings that the page tests share.
 import test_tabs { BrowserTab, becomes_true, css, open_tab, wait }
+import ./act { Act }
 import ./band { Speaker }
+import ./ride { Ride, Steer }
 import ./score { Note }
 
 // Real sound needs Chromium, where a long ride is slow. The tests in app.tests do use it.
@@ -58,4 +60,32 @@ pub fn fall_off(tab: BrowserTab) {
   tab.key_down("left")
   expect becomes_true(15s, () => tab.is_visible("Ride again"))
   tab.key_up("left")
+}
+
+// Rides ring 1 by the keys, holding each choice for a tenth of a second, and pauses when there's
+// none. It gives an act that was steered in the same way, which the page should now be showing.
+pub fn ride_and_pause(tab: BrowserTab, choose: fn(Ride) -> Steer?) -> Act {
+  set_off(tab)
+  var act = Act(1), held = Steer.straight
+  while choose(act.ride) is some(steer) {
+    if steer != held {
+      if key_for(held) is some(key) { tab.key_up(key) }
+      if key_for(steer) is some(key) { tab.key_down(key) }
+      held = steer
+    }
+
+    wait(100ms)
+    act.advance(100.0, :player(steer))
+  }
+
+  tab.press("p")
+  expect text_of(tab, "#humps") == "{act.ride.humps}"
+  expect needle(tab).is_near(50.0 + F64(act.ride.aim()) / 60.0, 0.001)
+  act
+}
+
+table key_for(steer: Steer) -> Str? {
+  :inward => "left"
+  :straight => none
+  :outward => "right"
 }

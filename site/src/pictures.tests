@@ -1,0 +1,143 @@
+// These read the canvases back, and compare them with an act that was steered in the same way.
+import test_tabs { BrowserTab, css, wait }
+import ./act { Act }
+import ./art/ink { black, gold, maroon, paper, red, straw }
+import ./band { Speaker }
+import ./helpers { Silence, open_show, ride_and_pause }
+import ./point { Point, mix }
+import ./ride { Steer }
+import ./road { Road, Wheel, level, wheelbase }
+
+with test_tabs, Speaker = Silence {}
+
+// Where a scene should be on a canvas. `origin` is the pixel of the scene's own origin, `scale` is
+// in pixels to a side, and the scene shows from `left` to `right`.
+data Lens { tab: BrowserTab, canvas: Text, origin: Point, scale: F64, left: F64, right: F64 }
+
+fn Lens.ink_at(self, spot: Point) -> Text {
+  color = @tab.color_at(css(@canvas), @origin.x + @scale * spot.x, @origin.y - @scale * spot.y)
+  "#{color.r.hex(2)}{color.g.hex(2)}{color.b.hex(2)}"
+}
+
+fn Lens.shows(self, x: F64, margin: F64) -> Bool { @left + margin < x < @right - margin }
+
+// A small window is quick to draw. Measuring it moves the test to Chromium before any riding is
+// done.
+fn open_small() -> BrowserTab {
+  tab = open_show()
+  tab.resize(400, 330)
+  _ = tab.bounding_box(css("main"))
+  tab
+}
+
+// A sharp screen gives even a thin stroke some pixels of pure ink.
+fn look_closely(tab: BrowserTab, width: Int, height: Int) {
+  tab.resize(width, height, pixel_ratio: 2.0)
+  wait(200ms)
+}
+
+// The side view is centered between the wheels, and starts 0.48 below the dips.
+fn side_lens(tab: BrowserTab, sides_high: F64) -> Lens {
+  box = tab.bounding_box(css(".side-view canvas"))
+  scale = box.height / sides_high
+  origin = Point((box.width + wheelbase * scale) / 2.0, box.height - 0.48 * scale)
+  (left, right) = (-origin.x / scale, (box.width - origin.x) / scale)
+  Lens { tab, canvas: ".side-view canvas", origin, scale, left, right }
+}
+
+// Each hump has its true height, and is gold just if it's within 4% of a side.
+fn expect_humps(lens: Lens, road: Road) {
+  for hump in road.humps.filter(it => lens.shows(it.middle(), 0.05)) {
+    (x, top) = (hump.middle(), hump.height_at(hump.middle()))
+    expect lens.ink_at(Point(x, top - 0.015)) == black
+    expect lens.ink_at(Point(x, top - 0.05))
+      == if 9600 <= hump.crossing.length <= 10_400 { gold } else { red }
+  }
+}
+
+// The hub is on the axle, and the tire's lower edges are those of the square that the road holds
+// up.
+fn expect_wheel(lens: Lens, wheel: Wheel) {
+  expect lens.ink_at(wheel.axle) == black
+  expect lens.ink_at(wheel.axle.plus(Point(0.0, 0.048))) == gold
+  for index in 0..4 {
+    for share in [0.2, 0.5, 0.8] {
+      edge = wheel.corner(index).toward(wheel.corner(index + 1), share)
+      if edge.y > wheel.axle.y - 0.2 { continue }
+      expect [0.83, 0.96].map(reach => lens.ink_at(wheel.axle.toward(edge, reach))) == [red, black]
+    }
+  }
+}
+
+// A dip that has been passed has a gold star or a legible word, and one that's ahead has neither.
+fn expect_verdicts(lens: Lens, road: Road) {
+  for hump in road.humps.filter(it => lens.shows(it.right(), 0.16)) {
+    inks =
+      List.filled_by(31, step => lens.ink_at(Point(hump.right() + F64(step - 15) / 100.0, -0.32)))
+    is_passed = hump.right() <= 0.0
+    expect inks.has(gold) == (is_passed and hump.crossing.exit == 0)
+    expect inks.has(paper) == (is_passed and hump.crossing.exit != 0)
+    expect inks.has(black)
+  }
+}
+
+// Behind the bicycle, the ribbon is where the axles were, and is gold just where they were in step.
+// This gives how far it was seen to rise above the ruled line.
+fn expect_ribbon(lens: Lens, road: Road) -> F64 {
+  var highest = 0.0
+  for hump in road.humps {
+    is_in_step = hump.crossing.entry == 0 and hump.crossing.exit == 0
+    for x in [0.1, 0.5, 0.9].map(share => mix(hump.left, hump.right(), share)) {
+      if not lens.shows(x, 0.05) or x > -wheelbase - 0.75 { continue }
+      axle = road.wheel_at(x).axle
+      expect lens.ink_at(axle) == if is_in_step { gold } else { red }
+      if axle.y > level + 0.05 { expect lens.ink_at(Point(x, level)) == maroon }
+      highest = max(highest, axle.y - level)
+    }
+  }
+
+  highest
+}
+
+// Everyone has a red or gold badge on the chest, where the tent behind them has only pale inks.
+fn expect_troupe(lens: Lens, act: Act) {
+  for figure in act.figures() {
+    chest = figure.hips.plus(Point(0.0, 0.285 * figure.size()).turned(figure.lean))
+    expect [red, gold].has(lens.ink_at(chest))
+  }
+}
+
+// This gives the ribbon's greatest rise. Any over 0.05 takes it clear of the ruled line.
+fn expect_scene(lens: Lens, act: Act) -> F64 {
+  road = act.road()
+  expect_humps(lens, road)
+  expect_wheel(lens, road.wheel_at(0.0))
+  expect_wheel(lens, road.wheel_at(-wheelbase))
+  expect_verdicts(lens, road)
+  expect_troupe(lens, act)
+  expect_ribbon(lens, road)
+}
+
+test "a stray's misfits show in the humps, the wheels, the words and the ribbon" {
+  set_time_limit(120s)
+  astray = each(Steer.inward, Steer.outward)
+  tab = open_small()
+  act = ride_and_pause(tab, ride => if ride.humps < 6 { astray } else { none })
+  look_closely(tab, 1400, 660)
+  expect expect_scene(side_lens(tab, 4.0), act) > 0.05
+}
+
+test "a slight miss shows too, even on the gold humps that follow it" {
+  set_time_limit(120s)
+  tab = open_small()
+  act = ride_and_pause(tab, ride => match ride.humps {
+    0 => Steer.straight
+    1..=4 => if ride.length_ahead(1) > 10_300 { Steer.inward } else { Steer.straight }
+    else => none
+  })
+
+  clinks = act.road().humps.filter(it => it.number is 1..=2).map(it => it.crossing)
+  expect clinks[0].exit == 409 and clinks[1].length <= 10_400 and clinks[1].exit != 0
+  look_closely(tab, 1400, 660)
+  _ = expect_scene(side_lens(tab, 4.0), act)
+}
