@@ -62,20 +62,24 @@ pub fn fall_off(tab: BrowserTab) {
   tab.key_up("left")
 }
 
+data Hold { steer: Steer, time: Duration = 0s }
+
 // Rides ring 1 by the keys, holding each choice for a tenth of a second, and pauses when there's
 // none. It gives an act that was steered in the same way, which the page should now be showing.
 pub fn ride_and_pause(tab: BrowserTab, choose: fn(Ride) -> Steer?) -> Act {
-  set_off(tab)
-  var act = Act(1), held = Steer.straight
+  var act = Act(1), holds = List<Hold>()
   while choose(act.ride) is some(steer) {
-    if steer != held {
-      if key_for(held) is some(key) { tab.key_up(key) }
-      if key_for(steer) is some(key) { tab.key_down(key) }
-      held = steer
-    }
-
-    wait(100ms)
     act.advance(100.0, :player(steer))
+    if holds.last()?.steer != steer { holds.push(Hold { steer }) }
+    holds[holds.size - 1].time += 100ms
+  }
+
+  // Each step is slow in Chromium, so a key is held in one wait.
+  set_off(tab)
+  for hold in holds {
+    if key_for(hold.steer) is some(key) { tab.key_down(key) }
+    wait(hold.time)
+    if key_for(hold.steer) is some(key) { tab.key_up(key) }
   }
 
   tab.press("p")

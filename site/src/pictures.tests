@@ -7,6 +7,7 @@ import ./helpers { Silence, open_show, ride_and_pause }
 import ./point { Point, mix }
 import ./ride { Steer }
 import ./road { Road, Wheel, level, wheelbase }
+import ./steering
 
 with test_tabs, Speaker = Silence {}
 
@@ -43,6 +44,15 @@ fn side_lens(tab: BrowserTab, sides_high: F64) -> Lens {
   origin = Point((box.width + wheelbase * scale) / 2.0, box.height - 0.48 * scale)
   (left, right) = (-origin.x / scale, (box.width - origin.x) / scale)
   Lens { tab, canvas: ".side-view canvas", origin, scale, left, right }
+}
+
+// The close-up is a square near the top left. It's 2.2 sides wide, and centered on the front wheel.
+fn close_up_lens(tab: BrowserTab) -> Lens {
+  box = tab.bounding_box(css(".side-view canvas"))
+  size = min(0.32 * box.width, 0.5 * box.height)
+  scale = size / 2.2
+  origin = Point(0.58 * size, 0.09 * box.height + size - 0.48 * scale)
+  Lens { tab, canvas: ".side-view canvas", origin, scale, left: -1.1, right: 1.1 }
 }
 
 // Each hump has its true height, and is gold just if it's within 4% of a side.
@@ -140,4 +150,24 @@ test "a slight miss shows too, even on the gold humps that follow it" {
   expect clinks[0].exit == 409 and clinks[1].length <= 10_400 and clinks[1].exit != 0
   look_closely(tab, 1400, 660)
   _ = expect_scene(side_lens(tab, 4.0), act)
+}
+
+test "under a tall tower, the close-up shows the front wheel meeting the road" {
+  set_time_limit(4m)
+  tab = open_small()
+  act = ride_and_pause(tab, ride => match ride.humps {
+    0..=96 => steering.cue(ride)
+    97..=101 => Steer.outward
+    else => none
+  })
+
+  expect act.ride.acrobats() == 3 and act.ride.wobble > 0
+  look_closely(tab, 1280, 800)
+  expect expect_scene(side_lens(tab, 6.4), act) > 0.05
+
+  (lens, road) = (close_up_lens(tab), act.road())
+  expect_humps(lens, road)
+  expect_wheel(lens, road.wheel_at(0.0))
+  expect_verdicts(lens, road)
+  expect lens.ink_at(Point(0.9, level)) == maroon
 }
