@@ -21,7 +21,14 @@ const tallest = 9.0
 const close_up_from = 5.8
 
 pub fn draw(pen: Pen, act: Act) {
-  aspect = aspect_of(pen)
+  (camera, close_up) = frame(act, aspect_of(pen))
+  camera.aim(pen)
+  draw_scene(pen, camera, act)
+  if close_up is some(area) { draw_close_up(pen, area, act) }
+}
+
+// Gives what the picture shows, and the part of that which the close-up covers.
+fn frame(act: Act, aspect: F64) -> (Camera, Camera?) {
   for_tower = max(min(4.0 + 0.8 * tower.height(act.ride), tallest), narrowest / aspect)
   height = match act.tumble() {
     some(tumble) => mix(for_tower, frame_everyone(act.figures(), aspect).height(), tumble.share)
@@ -29,11 +36,12 @@ pub fn draw(pen: Pen, act: Act) {
   }
 
   camera = Camera(middle, bottom, height, aspect)
-  camera.aim(pen)
-  draw_scene(pen, camera, act)
 
-  arrival = (2.0 * (for_tower - close_up_from)).clamp(0.0, 1.0) - (act.tumble()?.share else 0.0)
-  if arrival > 0.0 { draw_close_up(pen, close_up_area(camera, arrival), act) }
+  // A narrow picture has small wheels from the start, so its close-up doesn't slide in.
+  is_narrow = narrowest / aspect > close_up_from
+  slid_in = if is_narrow { 1.0 } else { (2.0 * (for_tower - close_up_from)).clamp(0.0, 1.0) }
+  arrival = slid_in - (act.tumble()?.share else 0.0)
+  (camera, if arrival > 0.0 { close_up_area(camera, arrival) } else { none })
 }
 
 // `arrival` runs from 0, when the close-up is off to the left, to 1 when it's in place.

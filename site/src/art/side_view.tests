@@ -1,0 +1,25 @@
+// An act whose newest acrobat has landed.
+fn with_tower(acrobats: Int) -> Act {
+  var act = Act(1)
+  while act.ride.humps < 32 * acrobats + 2 { act.advance(100.0, :understudy) }
+
+  act
+}
+
+test "wherever the wheels are small, the whole close-up is in the picture, and clear of them" {
+  act = with_tower(each(0..=12))
+  for percent in 60..=300 {
+    (camera, close_up) = frame(act, F64(percent) / 100.0)
+    expect camera.left < -wheelbase - 0.71 and camera.right > 0.71 and camera.bottom < 0.0
+    expect (close_up is none) == (camera.height() <= 5.8)
+    area = close_up else continue
+    expect camera.left < area.left and area.top < camera.top
+    expect area.bottom > 1.8
+  }
+}
+
+test "the side view has room for six acrobats" {
+  act = with_tower(each(0..=6))
+  (camera, _) = frame(act, each(0.7, 1.6, 3.0))
+  for figure in act.figures() { expect figure.perch().y + 0.5 < camera.top }
+}
