@@ -81,3 +81,27 @@ test "steering on the first screen takes over from the understudy" {
   if each(true, false) { tab.press("left") } else { tab.click("Swing out") }
   expect text_of(tab, ".cue") == "Ready…" and text_of(tab, "#humps") == "0"
 }
+
+test "the record and the stage name go with the player to another ring" {
+  tab = open_show()
+  set_off(tab)
+  fall_off(tab)
+  longest = text_of(tab, "#humps")
+  tab.type("Your stage name", "Zoé")
+
+  tab.visit("/?ring=2")
+  expect text_of(tab, "#record") == longest
+  set_off(tab)
+  fall_off(tab)
+  expect tab.value("Your stage name") == "Zoé"
+}
+
+test "a page that stalls doesn't ride on without the player" {
+  tab = open_show()
+  set_off(tab)
+  tab.set_frame_rate(1)
+
+  // Each frame counts for a tenth of a second, and a hump takes six of those.
+  wait(9s)
+  expect text_of(tab, "#humps") == "1"
+}

@@ -1,0 +1,44 @@
+import test_tabs { wait }
+import ./band { Speaker }
+import ./helpers { Silence, needle, open_show, set_off, text_of }
+
+with test_tabs, Speaker = Silence {}
+
+// Humps are short near the middle, which sends the needle to the left.
+test "each key swings the way that the player is told" {
+  set_time_limit(120s)
+  (key, lever, end) = each(
+    ("left", "In", 0.0),
+    ("up", "In", 0.0),
+    ("a", "In", 0.0),
+    ("right", "Out", 100.0),
+    ("down", "Out", 100.0),
+    ("d", "Out", 100.0),
+  )
+
+  tab = open_show()
+  set_off(tab)
+  tab.key_down(key)
+  wait(2s)
+  expect text_of(tab, ".held") == lever and needle(tab) == end
+  tab.key_up(key)
+  expect text_of(tab, ".held") == ""
+}
+
+test "each button swings the way that it says" {
+  (button, end) = each(("Swing in", 0.0), ("Swing out", 100.0))
+  tab = open_show()
+  set_off(tab)
+  tab.hover(button)
+  tab.pointer_down()
+  wait(2s)
+  expect needle(tab) == end
+}
+
+test "a shortcut of the browser's doesn't grab the handlebars" {
+  tab = open_show()
+  for keys in ["ctrl+d", "alt+d", "meta+a"] { tab.press(keys) }
+  expect tab.is_visible("Ride!")
+  tab.press("d")
+  expect not tab.is_visible("Ride!")
+}
