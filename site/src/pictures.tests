@@ -2,8 +2,9 @@
 import test_tabs { BrowserTab, css, wait }
 import ./act { Act }
 import ./art/ink { black, gold, maroon, paper, red, straw }
+import ./art/side_view
 import ./band { Speaker }
-import ./helpers { Silence, open_show, ride_and_pause }
+import ./helpers { Silence, fall_off, open_show, ride_and_pause, set_off }
 import ./point { Point, mix }
 import ./ride { Steer }
 import ./road { Road, Wheel, level, wheelbase }
@@ -170,4 +171,59 @@ test "under a tall tower, the close-up shows the front wheel meeting the road" {
   expect_wheel(lens, road.wheel_at(0.0))
   expect_verdicts(lens, road)
   expect lens.ink_at(Point(0.9, level)) == maroon
+}
+
+// The plate is 88 by 76, and 37 from the top of a sheet that is 100 wide.
+fn poster_lens(tab: BrowserTab, act: Act) -> Lens {
+  unit = tab.bounding_box(css("#poster")).width / 100.0
+  camera = side_view.frame_everyone(act.figures(), 88.0 / 76.0)
+  scale = 76.0 * unit / camera.height()
+  origin = Point(50.0 * unit + scale * wheelbase / 2.0, 113.0 * unit - 0.48 * scale)
+  Lens { tab, canvas: "#poster", origin, scale, left: camera.left, right: camera.right }
+}
+
+test "the poster shows the frozen tumble, over the very clunks that caused it" {
+  set_time_limit(120s)
+  var act = Act(1)
+  while not act.is_frozen() { act.advance(100.0, :player(:inward)) }
+
+  tab = open_small()
+  set_off(tab)
+  fall_off(tab)
+  look_closely(tab, 1280, 800)
+  lens = poster_lens(tab, act)
+  expect_troupe(lens, act)
+  expect_humps(lens, act.road())
+  expect_verdicts(lens, act.road())
+  expect_wheel(lens, act.bicycle().front)
+}
+
+// A point of the ring's floor. Angles go counterclockwise from the near side.
+fn on_floor(angle: F64, radius: Int) -> Point {
+  Point(angle.sin(), -0.72 * angle.cos()).times(F64(radius) / 220.0)
+}
+
+test "the ring shows where the rider is, and a dot for each hump that strayed" {
+  set_time_limit(120s)
+  astray = each(Steer.inward, Steer.outward)
+  tab = open_small()
+  act = ride_and_pause(tab, ride => if ride.humps < 4 { astray } else { none })
+  look_closely(tab, 1280, 800)
+  box = tab.bounding_box(css(".ring-view canvas"))
+  scale = box.width / 14.6
+  origin = Point(box.width / 2.0, box.height - 5.8 * scale)
+  lens = Lens { tab, canvas: ".ring-view canvas", origin, scale, left: -7.3, right: 7.3 }
+
+  dips = act.ride.ring.dip_angles()
+  for hump in 1..=2 {
+    radius = act.marks[hump].strayed_to else panic("hump {hump} wasn't strayed on")
+    expect lens.ink_at(on_floor(dips[hump], radius)) == red
+  }
+
+  // The rider's gold badge is on a red chest, over the saddle.
+  rider = act.figures()[0]
+  floor = on_floor(mix(dips[4], dips[5], act.ride.share_of_hump()), act.ride.radius)
+  hips = floor.plus(Point(0.0, rider.hips.y))
+  chest = [Point(0.0, 0.28), Point(-0.11, 0.39)]
+  expect chest.map(spot => lens.ink_at(hips.plus(spot.turned(rider.lean)))) == [gold, red]
 }
