@@ -39,3 +39,39 @@ test "a find stays marked, but a stray is forgotten once the line is found there
   while act.ride.humps < 66 { act.advance(4.0, :player(steering.cue(act.ride))) }
   expect act.marks[2] == Mark { is_found: true }
 }
+
+test "the humps shown ahead are those that the bicycle meets if it steers no further" (
+  number: RingNumber,
+  swerve: Steer,
+) {
+  var act = Act(number)
+  act.advance(800.0, :player(swerve))
+  for shown in act.road().humps.filter(it => it.number > act.ride.humps)[..8] {
+    while act.ride.humps < shown.number { act.advance(4.0, :player(:straight)) }
+    expect act.ride.crossing == shown.crossing
+  }
+}
+
+test "a jolt comes as the front axle is over a dip, with its corner visibly out of it" (
+  number: RingNumber,
+  steers: [Steer; 8],
+) {
+  var act = Act(number)
+  for tick in 0..1000 {
+    (humps, wobble) = (act.ride.humps, act.ride.wobble)
+    act.advance(4.0, :player(steers[tick / 125]))
+    if act.ride.humps == humps { continue }
+
+    // This measures the shapes that are drawn, and asks the rules only whether there was a jolt.
+    road = act.road()
+    dip = road.humps.map(it => it.left).min_by(x => x.abs()) else panic("there's no road")
+    expect -0.01 < dip <= 0.0
+    wheel = road.wheel_at(dip)
+    gaps = List.filled_by(4, index => (wheel.corner(index).x - dip).hypot(wheel.corner(index).y))
+    if act.ride.wobble > wobble {
+      expect gaps.all(gap => gap > 0.03)
+    } else {
+      expect gaps.any(gap => gap < 1e-9)
+    }
+  }
+}
