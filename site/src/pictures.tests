@@ -68,7 +68,7 @@ fn expect_humps(lens: Lens, road: Road) {
 
 // The hub is on the axle, and the tire's lower edges are those of the square that the road holds
 // up.
-fn expect_wheel(lens: Lens, wheel: Wheel) {
+fn expect_wheel(lens: Lens, road: Road, wheel: Wheel) {
   expect lens.ink_at(wheel.axle) == black
   expect lens.ink_at(wheel.axle.plus(Point(0.0, 0.048))) == gold
   for index in 0..4 {
@@ -76,6 +76,11 @@ fn expect_wheel(lens: Lens, wheel: Wheel) {
       edge = wheel.corner(index).toward(wheel.corner(index + 1), share)
       if edge.y > wheel.axle.y - 0.2 { continue }
       expect [0.83, 0.96].map(reach => lens.ink_at(wheel.axle.toward(edge, reach))) == [red, black]
+
+      // A tire that was drawn too fat would hide the gap that a miss leaves.
+      outside = wheel.axle.toward(edge, 1.05)
+      hump = road.humps.last_where(it => it.left <= outside.x) else panic("the road is too short")
+      if outside.y > hump.height_at(outside.x) + 0.02 { expect lens.ink_at(outside) != black }
     }
   }
 }
@@ -122,8 +127,8 @@ fn expect_troupe(lens: Lens, act: Act) {
 fn expect_scene(lens: Lens, act: Act) -> F64 {
   road = act.road()
   expect_humps(lens, road)
-  expect_wheel(lens, road.wheel_at(0.0))
-  expect_wheel(lens, road.wheel_at(-wheelbase))
+  expect_wheel(lens, road, road.wheel_at(0.0))
+  expect_wheel(lens, road, road.wheel_at(-wheelbase))
   expect_verdicts(lens, road)
   expect_troupe(lens, act)
   expect_ribbon(lens, road)
@@ -168,7 +173,7 @@ test "under a tall tower, the close-up shows the front wheel meeting the road" {
 
   (lens, road) = (close_up_lens(tab), act.road())
   expect_humps(lens, road)
-  expect_wheel(lens, road.wheel_at(0.0))
+  expect_wheel(lens, road, road.wheel_at(0.0))
   expect_verdicts(lens, road)
   expect lens.ink_at(Point(0.9, level)) == maroon
 }
@@ -195,7 +200,7 @@ test "the poster shows the frozen tumble, over the very clunks that caused it" {
   expect_troupe(lens, act)
   expect_humps(lens, act.road())
   expect_verdicts(lens, act.road())
-  expect_wheel(lens, act.bicycle().front)
+  expect_wheel(lens, act.road(), act.bicycle().front)
 }
 
 // A point of the ring's floor. Angles go counterclockwise from the near side.
