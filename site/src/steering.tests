@@ -1,19 +1,19 @@
 import ./ride { ticks_per_second }
-import ./ring { RingNumber, humps_per_lap }
+import ./ring { RingNumber, humps_per_lap, ring_count }
 
 // A person can't change keys at every tick. This one holds each choice for a tenth of a second.
 fn hold(edit ride: Ride, steer: Steer) {
   for _ in 0..ticks_per_second / 10 { ride.tick(steer) }
 }
 
-test "slow fingers that obey the cue ride twelve laps without a clunk" (number: RingNumber) {
-  var ride = Ride(Ring(number))
-  while ride.acrobats() < 12 {
-    hold(edit ride, cue(ride))
-    expect ride.wobble == 0
-  }
+test "slow fingers that obey the cue ride twelve laps without a clunk, in every ring" {
+  set_time_limit(5m)
+  for number in 1..=ring_count {
+    var ride = Ride(Ring(number))
+    while ride.acrobats() < 12 and ride.wobble == 0 { hold(edit ride, cue(ride)) }
 
-  expect ride.silky_humps == 12 * humps_per_lap
+    expect (number, ride.wobble, ride.silky_humps) == (number, 0, 12 * humps_per_lap)
+  }
 }
 
 fn expect_recovery(number: RingNumber, astray: Steer) {
