@@ -89,7 +89,7 @@ pub fn ride_and_pause(tab: BrowserTab, choose: fn(Ride) -> Steer?) -> Act {
 }
 
 table key_for(steer: Steer) -> Str? {
-  :inward => "left"
+  :inward   => "left"
   :straight => none
-  :outward => "right"
+  :outward  => "right"
 }

@@ -125,6 +125,7 @@ pub fn Ride.tick(edit self, steer: Steer) {
   } else {
     @humps == old @humps and @progress == min(old @progress + old @speed(), @crossing.length)
   }
+
   claim @silky_humps == old @silky_humps + (if lands and miss == 0 { 1 } else { 0 })
 
   // Each hump is the ring's own, and the wheel meets it as the last one left it.
