@@ -83,3 +83,13 @@ test "a tower of a hundred is as still on the smooth line as any other" {
   act.advance(1000.0, :understudy)
   expect act.figures().size == 101 and furthest_lean(edit act) < 1e-9
 }
+
+test "a tall tower stands straight for a player who keeps the diamond on the gold" {
+  var act = after_laps(10)
+  act.advance(1500.0, :understudy)
+  for _ in 0..100 {
+    act.advance(100.0, :player(steering.cue(act.ride)))
+    expect act.ride.crossing.is_in_step() and act.ride.wobble == 0
+    expect act.figures()[10].hips.x.is_near(act.figures()[0].hips.x, 0.01)
+  }
+}
