@@ -1,5 +1,6 @@
 import ./act { Act }
 import ./ride { Steer }
+import ./ring { RingNumber }
 import ./steering
 
 fn after_laps(laps: Int) -> Act {
@@ -91,5 +92,29 @@ test "a tall tower stands straight for a player who keeps the diamond on the gol
     act.advance(100.0, :player(steering.cue(act.ride)))
     expect act.ride.crossing.is_in_step() and act.ride.wobble == 0
     expect act.figures()[10].hips.x.is_near(act.figures()[0].hips.x, 0.01)
+  }
+}
+
+type Laps = Int where 0 <= it <= 30
+
+// Whatever makes anyone lean, the road has to show a missed dip for it. A jolt reaches the top of
+// the tallest tower within eight humps.
+test "however a tower is steered, it leans at a missed dip, and never without one" (
+  number: RingNumber,
+  laps: Laps,
+  nudges: [Steer; 8],
+) {
+  var act = Act(number)
+  while act.ride.humps < laps * humps_per_lap + 2 { act.advance(100.0, :understudy) }
+
+  for frame in 0..400 {
+    steer = if frame % 50 < 8 { nudges[frame / 50] } else { steering.cue(act.ride) }
+    act.advance(20.0, :player(steer))
+    if act.ride.has_fallen() { return }
+
+    is_upright = act.figures().all(performer => performer.lean.is_near(0.0, 1e-9))
+    recent = act.road().humps.filter(it => act.ride.humps - 8 <= it.number <= act.ride.humps)
+    if act.ride.wobble == 0 and recent.all(it => it.crossing.exit == 0) { expect is_upright }
+    if act.ride.crossing.entry != 0 { expect not is_upright }
   }
 }
