@@ -10,8 +10,8 @@ pub const crank = Point(0.0, 0.22)
 
 pub data Bicycle { rear: Wheel, front: Wheel }
 
-pub fn Bicycle.new(road: Road, front_x: F64 = 0.0) -> Bicycle {
-  Bicycle { rear: road.wheel_at(front_x - wheelbase), front: road.wheel_at(front_x) }
+pub fn Bicycle.new(road: Road) -> Bicycle {
+  Bicycle { rear: road.wheel_at(-wheelbase), front: road.wheel_at(0.0) }
 }
 
 pub fn Bicycle.middle(self) -> Point { @rear.axle.toward(@front.axle, 0.5) }

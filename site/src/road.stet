@@ -85,11 +85,14 @@ pub fn Road.new(behind: [Crossing], ride: Ride) -> Road {
   Road { humps }
 }
 
+fn Road.hump_under(self, x: F64) -> Hump {
+  @humps.last_where(hump => hump.left <= x) else panic("the wheel is off the road")
+}
+
 // The wheel is turned as far as it has rolled, and then lowered until it touches. Nothing here asks
 // whether it's in step: a level ride and a bumpy one both come from the shapes alone.
 pub fn Road.wheel_at(self, x: F64) -> Wheel {
-  under = @humps.last_where(hump => hump.left <= x) else panic("the wheel is off the road")
-  sunken = Wheel { axle: Point(x, 0.0), angle: under.wheel_angle_at(x) }
+  sunken = Wheel { axle: Point(x, 0.0), angle: @hump_under(x).wheel_angle_at(x) }
   var height = 0.0
   for index in 0..4 {
     (from, to) = (sunken.corner(index), sunken.corner(index + 1))
@@ -99,4 +102,10 @@ pub fn Road.wheel_at(self, x: F64) -> Wheel {
   }
 
   Wheel { ..sunken, axle: Point(x, height) }
+}
+
+// How far a misfit throws an axle above the level. A wheel that's in step has no misfit, even on a
+// hump that only nearly matches.
+pub fn Road.bump_at(self, x: F64) -> F64 {
+  if @hump_under(x).crossing.is_in_step() { 0.0 } else { @wheel_at(x).axle.y - level }
 }

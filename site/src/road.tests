@@ -91,6 +91,13 @@ test "a wheel doesn't jump as it passes from one hump to the next" (
   expect leaving.axle.y.is_near(entering.axle.y, 1e-6)
 }
 
+test "a bump starts from nothing where a wheel falls out of step" (length: Length) {
+  near_match = Crossing(0, each(9600, 10_400))
+  road = road_of([perfect, near_match, Crossing(0, length), perfect])
+  expect road.bump_at(road.humps[2].left - 0.1) == 0.0
+  expect road.bump_at(road.humps[2].left + 1e-9).is_near(0.0, 1e-6)
+}
+
 test "a hump that only nearly matches moves the axle by under a hundredth of a side" (along: u8) {
   road = road_of([Crossing(0, each(9600, 10_400)); 5])
   x = mix(road.humps[2].left, road.humps[2].right(), F64(along) / 255.0)

@@ -5,7 +5,7 @@ import ./figure { Figure }
 import ./point { Point }
 import ./ride { Ride }
 import ./ring { humps_per_lap }
-import ./road { Road, level }
+import ./road { Road, wheelbase }
 
 // A new acrobat is in the air for this many humps.
 const leap_humps = 2.0
@@ -17,11 +17,20 @@ fn Sway.lean_at(self, story: Int) -> F64 {
   0.42 * @strength * (@seconds * 5.0 - F64(story) * 0.55).sin()
 }
 
+// What the performers feel of the road: how far it tips the bicycle forward, and how far it lifts
+// it.
+data Bump { tilt: F64, heave: F64 }
+
+fn Bump.new(road: Road, front_x: F64) -> Bump {
+  (rear, front) = (road.bump_at(front_x - wheelbase), road.bump_at(front_x))
+  Bump { tilt: (rear - front).atan2(wheelbase), heave: (rear + front) / 2.0 }
+}
+
 // Gives the figures from the rider up.
 pub fn stack(ride: Ride, road: Road, sway: Sway) -> List<Figure> {
   bicycle = Bicycle(road)
   pedals = [bicycle.pedal(false), bicycle.pedal(true)]
-  lean = bicycle.tilt() + sway.lean_at(0) / 2.0
+  lean = Bump(road, 0.0).tilt + sway.lean_at(0) / 2.0
   var figures: List<Figure> = [
     figure.riding(bicycle.place(saddle), lean, bicycle.place(handlebar), pedals),
   ]
@@ -38,9 +47,8 @@ pub fn stack(ride: Ride, road: Road, sway: Sway) -> List<Figure> {
 
 // A jolt takes time to climb the tower, and grows as it goes.
 fn balance(story: Int, perch: Point, road: Road, sway: Sway) -> Figure {
-  earlier = Bicycle(road, front_x: -min(0.09 * F64(story), 3.0))
-  heave = earlier.middle().y - level
-  jolt = (earlier.tilt() + 0.3 * heave) * (1.0 + 0.4 * F64(story))
+  Bump { tilt, heave } = Bump(road, -min(0.09 * F64(story), 3.0))
+  jolt = (tilt + 0.3 * heave) * (1.0 + 0.4 * F64(story))
   lean = (jolt + sway.lean_at(story)).clamp(-0.7, 0.7)
   figure.standing(story, perch.plus(Point(0.0, 0.3 * max(heave, 0.0))), lean, 2.0 * lean)
 }

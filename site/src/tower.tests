@@ -107,14 +107,18 @@ test "however a tower is steered, it leans at a missed dip, and never without on
   var act = Act(number)
   while act.ride.humps < laps * humps_per_lap + 2 { act.advance(100.0, :understudy) }
 
+  var last_shaken: F64? = none
   for frame in 0..400 {
     steer = if frame % 50 < 8 { nudges[frame / 50] } else { steering.cue(act.ride) }
     act.advance(20.0, :player(steer))
     if act.ride.has_fallen() { return }
 
+    // The sway eases to a stop within a tenth of a second of the bar emptying.
+    if act.ride.wobble > 0 { last_shaken = act.seconds() }
+    is_calm = last_shaken.map(time => act.seconds() - time > 0.1) else true
     is_upright = act.figures().all(performer => performer.lean.is_near(0.0, 1e-9))
     recent = act.road().humps.filter(it => act.ride.humps - 8 <= it.number <= act.ride.humps)
-    if act.ride.wobble == 0 and recent.all(it => it.crossing.exit == 0) { expect is_upright }
+    if is_calm and recent.all(it => it.crossing.exit == 0) { expect is_upright }
     if act.ride.crossing.entry != 0 { expect not is_upright }
   }
 }
