@@ -105,3 +105,11 @@ test "a page that stalls doesn't ride on without the player" {
   wait(9s)
   expect text_of(tab, "#humps") == "1"
 }
+
+test "muting the band in a browser that can't save leaves the handlebars clear" {
+  tab = open_show()
+  tab.set_storage_full(true)
+  set_off(tab)
+  tab.press("m")
+  expect tab.is_visible("Turn sound on") and not tab.is_visible("Dismiss")
+}
