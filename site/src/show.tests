@@ -1,4 +1,4 @@
-import test_tabs { wait }
+import test_tabs { BrowserTab, open_tab, wait }
 import ./band { Speaker }
 import ./helpers { Silence, fall_off, obey_cue, open_show, set_off, text_of }
 
@@ -112,4 +112,25 @@ test "muting the band in a browser that can't save leaves the handlebars clear" 
   set_off(tab)
   tab.press("m")
   expect tab.is_visible("Turn sound on") and not tab.is_visible("Dismiss")
+}
+
+// Changes all that the browser keeps, and gives what the page shows while the bicycle is moving.
+fn screens_while_riding(tab: BrowserTab) -> List<Text> {
+  tab.set_frame_rate(10)
+  set_off(tab)
+  tab.press("m")
+  wait(2s)
+  first_ride = tab.screen()
+  fall_off(tab)
+  tab.type("Your stage name", "Zoé")
+  tab.click("Ride again")
+  wait(3s)
+  [first_ride, tab.screen()]
+}
+
+test "a ride looks just the same in a browser that can't save anything" {
+  usual = screens_while_riding(open_tab("/?ring=1"))
+  full = open_tab("/?ring=1", browser: "full")
+  full.set_storage_full(true)
+  expect screens_while_riding(full) == usual
 }
