@@ -5,9 +5,10 @@ import ./score { Note, Voice }
 
 var audio: AudioContext? = none
 
-live wants_sound = storage.slot("sound", true)
+live wants_sound = storage.slot("sound", true, shows_notice: false)
 
 pub live is_on = @wants_sound.value
+pub live is_choice_unsaved = @wants_sound.has_failed
 
 pub fn toggle() { @wants_sound.set(not @is_on) }
 

@@ -3,11 +3,13 @@ import browser
 import storage
 import widgets/dialog
 import ./art/poster
+import ./band
 import ./billing
 import ./show
 import ./venue
 
-live stage_name = storage.slot("stage-name", "")
+live stage_name = storage.slot("stage-name", "", shows_notice: false)
+live has_save_failed = @stage_name.has_failed or show.is_record_unsaved or band.is_choice_unsaved
 
 pub view Finale() {
   live wording = billing.for_poster(show.act.ride, @stage_name.value)
@@ -48,7 +50,13 @@ pub view Finale() {
       <button on.click={show.start(venue.other_than(show.ring_number))}>"Try a new ring"</button>
       <button on.click={@notice = await save_poster()}>"Save poster"</button>
       <button on.click={@notice = await copy_link()}>"Copy link to this ring"</button>
-      <p role="status">{@notice}</p>
+      <p role="status">
+        if @notice.is_empty() and @has_save_failed {
+          "This browser can't keep your record, name or sound."
+        } else {
+          "{@notice}"
+        }
+      </p>
     </div>
   </dialog.AlertDialog>
 }

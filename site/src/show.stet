@@ -18,9 +18,11 @@ pub var phase = Phase.waiting
 pub var act = Act(venue.requested())
 pub var is_new_record = false
 
-live saved_record = storage.slot("most-humps", 0)
+// Stet's notice of a failed save would cover the handlebars, so the poster tells of one instead.
+live saved_record = storage.slot("most-humps", 0, shows_notice: false)
 
 pub live record = @saved_record.value
+pub live is_record_unsaved = @saved_record.has_failed
 pub live ring_number = @act.ride.ring.number
 pub live is_under_way = @phase is :poised | :riding
 

@@ -134,3 +134,17 @@ test "a ride looks just the same in a browser that can't save anything" {
   full.set_storage_full(true)
   expect screens_while_riding(full) == usual
 }
+
+test "the poster says when the browser couldn't save" {
+  tab = open_show()
+  set_off(tab)
+  is_record_lost = each(true, false)
+  tab.set_storage_full(is_record_lost)
+  fall_off(tab)
+  warning = "This browser can't keep your record, name or sound."
+  expect tab.is_visible(warning) == is_record_lost
+
+  tab.set_storage_full(true)
+  tab.type("Your stage name", "Zoé")
+  expect tab.is_visible(warning)
+}
