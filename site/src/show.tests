@@ -148,3 +148,13 @@ test "the poster says when the browser couldn't save" {
   tab.type("Your stage name", "Zoé")
   expect tab.is_visible(warning)
 }
+
+test "a record ride still counts if the page is left at the intermission" {
+  tab = open_show()
+  set_off(tab)
+  obey_cue(tab, 50)
+  tab.press("p")
+  expect text_of(tab, "#humps") == "8"
+  tab.reload()
+  expect text_of(tab, "#record") == "8"
+}
