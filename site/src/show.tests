@@ -158,3 +158,39 @@ test "a record ride still counts if the page is left at the intermission" {
   tab.reload()
   expect text_of(tab, "#record") == "8"
 }
+
+type Move = ride | swerve | pause | reload
+type Turns = List<(Bool, Move)> where it.size <= 8
+
+fn number_in(tab: BrowserTab, selector: Str) -> Int {
+  text_of(tab, selector).to_int() else panic("{selector} has no number")
+}
+
+test "the record is the furthest that any tab has ridden, however the rides end" (turns: Turns) {
+  set_time_limit(120s)
+  tabs = [open_show(), open_show(address: "/?ring=2")]
+  for tab in tabs { set_off(tab) }
+
+  var furthest = 0
+  for (is_first, move) in turns {
+    tab = tabs[if is_first { 0 } else { 1 }]
+    if tab.is_visible("Ride again") { tab.click("Ride again") }
+    match move {
+      :ride => obey_cue(tab, 10)
+      :swerve => {
+        tab.key_down("left")
+        wait(8s)
+        tab.key_up("left")
+      }
+      :pause => tab.press("p")
+      :reload => {
+        tab.reload()
+        tab.set_frame_rate(10)
+        tab.click("Ride!")
+      }
+    }
+
+    for open in tabs { furthest = max(furthest, number_in(open, "#humps")) }
+    expect tabs.map(open => number_in(open, "#record")) == [furthest, furthest]
+  }
+}
