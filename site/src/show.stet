@@ -16,7 +16,7 @@ const longest_frame_ms = 100.0
 
 pub var phase = Phase.waiting
 pub var act = Act(venue.requested())
-pub var is_new_record = false
+var has_raised_record = false
 
 // Stet's notice of a failed save would cover the handlebars, so the poster tells of one instead.
 live saved_record = storage.slot("most-humps", 0, shows_notice: false)
@@ -25,6 +25,9 @@ pub live record = @saved_record.value
 pub live is_record_unsaved = @saved_record.has_failed
 pub live ring_number = @act.ride.ring.number
 pub live is_under_way = @phase is :poised | :riding
+
+// Another tab may have gone further since this ride raised the record.
+pub live is_new_record = @has_raised_record and @act.ride.humps >= @record
 
 task keep_address {
   restart on @ring_number
@@ -35,7 +38,7 @@ task keep_address {
 pub fn start(number: RingNumber) {
   Speaker.wake()
   @act = Act(number)
-  @is_new_record = false
+  @has_raised_record = false
   @phase = :poised
 }
 
@@ -87,15 +90,16 @@ fn advance(ms: F64) {
   before = @act.ride
   @act.advance(ms, :player(controls.steer))
   for note in score.between(before, @act.ride) { band.play(note) }
+  keep_record(@act.ride.humps)
   if @act.ride.has_fallen() {
     @phase = if @act.is_frozen() { :frozen } else { :tumbling }
-    keep_record(@act.ride.humps)
   }
 }
 
+// A record is saved hump by hump, since the page may be closed before the fall.
 fn keep_record(humps: Int) {
-  if @is_new_record or humps <= @record { return }
-  @is_new_record = true
+  if humps <= @record { return }
+  @has_raised_record = true
   @saved_record.change(most => most = max(most, humps))
 }
 

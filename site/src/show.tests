@@ -159,29 +159,23 @@ test "a record ride still counts if the page is left at the intermission" {
   expect text_of(tab, "#record") == "8"
 }
 
-type Move = ride | swerve | pause | reload
-type Turns = List<(Bool, Move)> where it.size <= 8
+type Move = ride | fall | pause | reload
 
 fn number_in(tab: BrowserTab, selector: Str) -> Int {
   text_of(tab, selector).to_int() else panic("{selector} has no number")
 }
 
-test "the record is the furthest that any tab has ridden, however the rides end" (turns: Turns) {
+test "the record is the furthest that any tab has ridden, however the rides end" {
   set_time_limit(120s)
+  moves = [each(Move.all), each(Move.all)]
   tabs = [open_show(), open_show(address: "/?ring=2")]
   for tab in tabs { set_off(tab) }
 
-  var furthest = 0
-  for (is_first, move) in turns {
-    tab = tabs[if is_first { 0 } else { 1 }]
-    if tab.is_visible("Ride again") { tab.click("Ride again") }
-    match move {
+  var furthest = number_in(tabs[0], "#humps")
+  for index, tab in tabs {
+    match moves[index] {
       :ride => obey_cue(tab, 10)
-      :swerve => {
-        tab.key_down("left")
-        wait(8s)
-        tab.key_up("left")
-      }
+      :fall => fall_off(tab)
       :pause => tab.press("p")
       :reload => {
         tab.reload()
@@ -193,4 +187,24 @@ test "the record is the furthest that any tab has ridden, however the rides end"
     for open in tabs { furthest = max(furthest, number_in(open, "#humps")) }
     expect tabs.map(open => number_in(open, "#record")) == [furthest, furthest]
   }
+}
+
+test "a ride that another tab has since beaten isn't a new record, and nor is a tie" {
+  tab = open_show()
+  set_off(tab)
+  fall_off(tab)
+  expect text_of(tab, "h2") == "A new record!"
+  tab.click("Ride again")
+  wait(1s)
+  fall_off(tab)
+  expect text_of(tab, "#humps") == text_of(tab, "#record")
+    and text_of(tab, "h2") == "What a finish!"
+
+  tab.store(:local, "most-humps", "1")
+  tab.click("Ride again")
+  wait(3s)
+  expect text_of(tab, "#record") == "3"
+  tab.store(:local, "most-humps", "500", is_heard: each(true, false))
+  fall_off(tab)
+  expect text_of(tab, "#record") == "500" and text_of(tab, "h2") == "What a finish!"
 }
