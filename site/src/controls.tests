@@ -42,3 +42,11 @@ test "a shortcut of the browser's doesn't grab the handlebars" {
   tab.press("d")
   expect not tab.is_visible("Ride!")
 }
+
+test "the ride stays paused while P is held" {
+  tab = open_show()
+  set_off(tab)
+  tab.key_down("p")
+  tab.key_repeat("p")
+  expect tab.is_visible("Intermission")
+}
