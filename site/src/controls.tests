@@ -1,4 +1,4 @@
-import test_tabs { wait }
+import test_tabs { css, wait }
 import ./band { Speaker }
 import ./helpers { Silence, needle, open_show, set_off, text_of }
 
@@ -49,4 +49,18 @@ test "the ride stays paused while P is held" {
   tab.key_down("p")
   tab.key_repeat("p")
   expect tab.is_visible("Intermission")
+}
+
+test "no key does more for being held until it repeats" {
+  set_time_limit(120s)
+  tab = open_show()
+  tab.click("Ride!")
+  letters = "a b c d e f g h i j k l m n o p q r s t u v w x y z"
+  for key in "{letters} left right up down escape".words() {
+    tab.key_down(key)
+    pressed = (tab.screen(), tab.texts(css(".held")))
+    tab.key_repeat(key)
+    expect (key, (tab.screen(), tab.texts(css(".held")))) == (key, pressed)
+    tab.key_up(key)
+  }
 }
