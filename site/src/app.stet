@@ -14,7 +14,7 @@ with Speaker = WebAudio {}
 var listener = shortcuts.Listener()
 
 fn press_key(event: KeyEvent) {
-  if @listener.press(event, toolbar.commands) is some(command) { toolbar.run(command) }
+  if @listener.press(event, toolbar.commands) is some(command) and not event.repeat { toolbar.run(command) }
   if event.ctrl or event.alt or event.meta { return }
   way = controls.steer_for_key(event.code) else return
   event.prevent_default()
