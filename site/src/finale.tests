@@ -78,3 +78,9 @@ test "the ride and its poster fit a phone, either way up" {
   fall_off(tab)
   expect is_on_screen(tab, css("dialog button, #poster"), width, height)
 }
+
+test "the gauge keeps off the steering buttons on a small phone that's on its side" {
+  tab = open_show()
+  tab.resize(568, 320)
+  expect not tab.bounding_box(css(".track")).overlaps(tab.bounding_box("Swing out"))
+}
