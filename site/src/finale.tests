@@ -84,3 +84,51 @@ test "the gauge keeps off the steering buttons on a small phone that's on its si
   tab.resize(568, 320)
   expect not tab.bounding_box(css(".track")).overlaps(tab.bounding_box("Swing out"))
 }
+
+// These run from a folded or split phone to a laptop, and lie on both sides of each change of
+// layout.
+const widths = [280, 320, 400, 568, 699, 700, 1280]
+const heights = [320, 400, 520, 521, 800]
+
+// The parts are all on the screen, and none lies over another or spills out of its box.
+fn is_laid_out(tab: BrowserTab, parts: Str, width: Int, height: Int) -> Bool {
+  boxes = tab.bounding_boxes(css(parts))
+  is_on_screen(tab, css(parts), width, height)
+    and boxes.all(box => boxes.count(other => other.overlaps(box)) == 1)
+    and not tab.overflows_horizontally(css(parts))
+}
+
+// The windows in which the parts aren't laid out, or the picture is too small to make out.
+fn bad_windows(tab: BrowserTab, parts: Str, picture: Str) -> List<(Int, Int)> {
+  var bad = List<(Int, Int)>()
+  for width in widths {
+    for height in heights {
+      tab.resize(width, height)
+      is_good = is_laid_out(tab, parts, width, height)
+        and tab.is_visible(css(picture))
+        and tab.bounding_boxes(css(picture)).all(box => min(box.width, box.height) >= 100.0)
+      if not is_good { bad.push((width, height)) }
+    }
+  }
+
+  bad
+}
+
+test "every part of the show has room of its own, in a window of any shape" {
+  set_time_limit(4m)
+  tab = open_show()
+  welcome = bad_windows(tab, ".placard > *, .lever", ".side-view")
+
+  // This brings up the longest cue.
+  set_off(tab)
+  tab.key_down("left")
+  wait(2s)
+  tab.key_up("left")
+  tab.press("p")
+  ride = bad_windows(tab, ".billing, .picture, .lever, .gauge, .scoreboard", ".side-view")
+
+  tab.press("p")
+  fall_off(tab)
+  poster = bad_windows(tab, "#poster, .box-office > *", "#poster")
+  expect [welcome, ride, poster] == [[], [], []]
+}
