@@ -101,7 +101,7 @@ h1 {
 .placard .primary { margin-top: 6px; border-color: var(--paper); font-size: 1.25em }
 
 .handlebars { display: flex; grid-area: bars; gap: 10px; user-select: none; -webkit-user-select: none }
-.lever { flex: none; flex-direction: column; gap: 0; width: clamp(72px, 9vw, 130px); touch-action: none }
+.lever { flex: none; flex-direction: column; gap: 0; width: clamp(min(72px, 20vw), 9vw, 130px); touch-action: none }
 .lever svg { width: 44px; height: 44px; fill: currentColor }
 .lever.held { background: var(--red); color: var(--paper) }
 
@@ -117,7 +117,7 @@ h1 {
   text-transform: uppercase;
 }
 
-.cue { font-size: clamp(16px, 2vw, 26px); font-weight: bold; line-height: 1.2; text-align: center; white-space: nowrap }
+.cue { font-size: clamp(min(16px, 4vw), 2vw, 26px); font-weight: bold; line-height: 1.2; text-align: center; white-space: nowrap }
 .astray .cue { color: var(--paper) }
 .track { position: relative; height: 26px; background: var(--red) }
 .notch { height: 100%; margin: auto; background: var(--gold) }
@@ -179,13 +179,13 @@ h1 {
 .box-office { display: grid; gap: clamp(4px, 1.6vh, 14px); width: 250px; text-align: center }
 
 /* On an upright screen the stage takes the full width, and the handlebars sit under the thumbs. */
-@media (orientation: portrait) {
+@media (orientation: portrait) and (height > 520px) {
   main {
     grid-template:
       "billing billing" auto
       "side side" minmax(0, 1fr)
       "ring score" max(172px, 24dvh)
-      "bars bars" auto / minmax(0, 1fr) minmax(0, 1fr);
+      "bars bars" auto / minmax(0, 1fr) minmax(152px, 1fr);
     gap: 6px;
     padding: 10px;
     border-width: 4px;
@@ -193,7 +193,7 @@ h1 {
 
   /* Two lines are kept for every headline, so that the stage doesn't jump. */
   h1 { display: grid; align-content: center; height: 2.2em; font-size: min(6.4vw, 4vh) }
-  .herald { letter-spacing: 0.04em; white-space: nowrap }
+  .herald { letter-spacing: 0.04em }
   .scoreboard dl { display: grid; grid-template-columns: 1fr 1fr; gap: 12px 4px }
 
   .placard {
@@ -206,7 +206,7 @@ h1 {
     font-size: clamp(12px, 2.2vw, 18px);
   }
 
-  .gauge { padding-inline: 16px }
+  .gauge { padding-inline: min(16px, 4vw) }
   .legend { font-size: 9px }
 
   .finale { flex-direction: column; gap: 10px; padding-block: 8px }
@@ -215,19 +215,47 @@ h1 {
 }
 
 /* A phone on its side has no height to spare. */
-@media (orientation: landscape) and (max-height: 480px) {
+@media (height <= 520px) {
   main { gap: 4px; padding: 8px; border-width: 3px }
   .herald, .boast, .legend { display: none }
   .lever svg { width: 28px; height: 28px }
   .gauge { gap: 6px }
   .scoreboard { padding-block: 0 }
-  .placard { align-content: center; min-height: 100%; font-size: 12px }
+  .placard { align-content: center; gap: 4px; min-height: 100%; padding: 6px 8px; font-size: 12px }
   .box-office { width: 340px }
 }
 
-@media (orientation: portrait), (max-height: 480px) {
-  .box-office { grid-template-columns: 1fr 1fr; gap: 8px }
-  .box-office > :not(button) { grid-column: 1 / 3 }
-  .finale h2 { font-size: 20px }
+/* In a small window the handlebars need the whole width, so the scoreboard moves up a row. */
+@media (width < 700px) and ((orientation: landscape) or (height <= 520px)) {
+  main {
+    grid-template:
+      "billing billing" auto
+      "side ring" minmax(0, 1fr)
+      "side score" auto
+      "bars bars" auto / minmax(0, 1fr) max(132px, 42vw);
+  }
+
+  .placard {
+    grid-area: 2 / 1 / 4 / 3;
+    align-content: center;
+    justify-self: end;
+    width: min(300px, 100%);
+    min-height: 100%;
+  }
+
+  .toolbar { flex-direction: column-reverse; margin: 16px 8px }
+  main:has(.placard) .toolbar { justify-self: start }
+  .gauge { padding-inline: 12px }
+  .scoreboard { padding-inline: 4px; font-size: 9px }
+  .scoreboard dl { flex-wrap: wrap }
+  .finale { gap: 8px; padding: 8px }
+  .finale canvas { width: min((100dvh - 40px) / 1.4, 40vw) }
+  .box-office { min-width: 0 }
+}
+
+@media (orientation: portrait), (height <= 520px) {
+  .box-office { grid-template-columns: repeat(auto-fit, minmax(max(100px, 40%), 1fr)); gap: min(8px, 1.2vh) }
+  .box-office > :not(button) { grid-column: 1 / -1 }
+  .finale h2 { font-size: min(20px, 5vw) }
   .finale .box-office button { min-height: 42px; padding: 2px 6px; font-size: 12px; white-space: normal }
 }
