@@ -132,3 +132,11 @@ test "every part of the show has room of its own, in a window of any shape" {
   poster = bad_windows(tab, "#poster, .box-office > *", "#poster")
   expect [welcome, ride, poster] == [[], [], []]
 }
+
+test "a poster that was closed by Escape can still be seen" {
+  tab = open_show()
+  set_off(tab)
+  fall_off(tab)
+  tab.press_in("Your stage name", "escape")
+  expect tab.is_visible("See poster")
+}
