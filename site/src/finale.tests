@@ -140,3 +140,40 @@ test "a poster that was closed by Escape can still be seen" {
   tab.press_in("Your stage name", "escape")
   expect tab.is_visible("See poster")
 }
+
+// What the poster says, how the ride is hailed, and the inks up the middle of the tumble.
+fn read_poster(tab: BrowserTab) -> (Text, Text, List<Text>) {
+  inks = List.filled_by(20, step => ink_at(tab, "#poster", 0.5, 0.3 + 0.025 * F64(step)))
+  (tab.name_of(css("#poster")), text_of(tab, "dialog h2"), inks)
+}
+
+type Slip = key(Str) | click_outside | look_away
+
+test "until the next ride, no slip of the hand takes the poster away" {
+  set_time_limit(120s)
+  tab = open_show()
+  set_off(tab)
+  fall_off(tab)
+  tab.type("Your stage name", "Zoé")
+  printed = read_poster(tab)
+
+  keys = ["escape", "enter", "left", "up", "tab", "escape"].map(key => Slip.key(key))
+  for slip in keys + [:click_outside, :look_away] {
+    match slip {
+      :key(key) => tab.press_in("Your stage name", key)
+      :click_outside => {
+        tab.point_at(css("dialog"), -20.0, 20.0)
+        tab.pointer_down()
+        tab.pointer_up()
+      }
+      :look_away => {
+        tab.hide()
+        tab.show()
+      }
+    }
+
+    wait(1s)
+    if tab.is_visible("See poster") { tab.click("See poster") }
+    expect tab.is_visible(css("#poster")) and read_poster(tab) == printed
+  }
+}
