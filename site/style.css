@@ -98,7 +98,10 @@ h1 {
 }
 
 .placard h2 { color: var(--gold); font-size: 1.35em; text-transform: uppercase }
-.placard .primary { margin-top: 6px; border-color: var(--paper); font-size: 1.25em }
+.placard button { margin-top: 6px; font-size: 1em }
+.placard .primary { border-color: var(--paper); font-size: 1.25em }
+.choices { display: flex; gap: 10px }
+.choices button { flex: 1 }
 
 .handlebars { display: flex; grid-area: bars; gap: 10px; user-select: none; -webkit-user-select: none }
 .lever { flex: none; flex-direction: column; gap: 0; width: clamp(min(72px, 20vw), 9vw, 130px); touch-action: none }

@@ -53,7 +53,10 @@ view Welcome() {
       <strong>"Swing in and out with ← and →, and keep the diamond on the gold. "</strong>
       "Every lap earns an acrobat."
     </p>
-    <button class="primary" autofocus on.click={show.start(show.ring_number)}>"Ride!"</button>
+    <div class="choices">
+      <button class="primary" autofocus on.click={show.start(show.ring_number)}>"Ride!"</button>
+      if show.has_poster { <button on.click={show.return_to_poster()}>"See poster"</button> }
+    </div>
   </section>
 }
 

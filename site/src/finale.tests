@@ -130,7 +130,9 @@ test "every part of the show has room of its own, in a window of any shape" {
   tab.press("p")
   fall_off(tab)
   poster = bad_windows(tab, "#poster, .box-office > *", "#poster")
-  expect [welcome, ride, poster] == [[], [], []]
+  tab.press("escape")
+  encore = bad_windows(tab, ".placard > *, .lever", ".side-view")
+  expect [welcome, ride, poster, encore] == [[], [], [], []]
 }
 
 test "a poster that was closed by Escape can still be seen" {

@@ -18,12 +18,16 @@ pub var phase = Phase.waiting
 pub var act = Act(venue.requested())
 var has_raised_record = false
 
+// The act whose poster was last closed. It's kept in case that was a slip.
+var retired_act: Act? = none
+
 // Stet's notice of a failed save would cover the handlebars, so the poster tells of one instead.
 live saved_record = storage.slot("most-humps", 0, shows_notice: false)
 
 pub live record = @saved_record.value
 pub live is_record_unsaved = @saved_record.has_failed
 pub live ring_number = @act.ride.ring.number
+pub live has_poster = @retired_act is not none
 pub live is_under_way = @phase is :poised | :riding
 
 // Another tab may have gone further since this ride raised the record.
@@ -49,8 +53,14 @@ pub fn steer(grip: Grip, way: Steer) {
 }
 
 pub fn leave_ring() {
+  @retired_act = @act
   @act = Act(@ring_number)
   @phase = :waiting
+}
+
+pub fn return_to_poster() {
+  @act = @retired_act.take() else panic("no poster has been closed")
+  @phase = :frozen
 }
 
 pub fn pause() {
