@@ -1,4 +1,5 @@
 import ./act { Act }
+import ./steering
 
 test "the poster bills the tower that was reached" {
   var act = Act(12)
@@ -10,4 +11,12 @@ test "the poster bills the tower that was reached" {
     feats: "2 acrobats ★ 70 humps ★ 70 of pure silk",
     venue: "Positively the last appearance in Ring No. 12",
   }
+}
+
+test "the poster counts as pure silk just the humps where the ribbon was gold" {
+  var act = Act(1)
+  while act.ride.humps < 2 { act.advance(100.0, :player(:outward)) }
+  while act.ride.humps < 20 { act.advance(100.0, :player(steering.cue(act.ride))) }
+  gold = act.road().humps.count(it => 0 <= it.number < 20 and it.crossing.is_in_step())
+  expect for_poster(act.ride, "").feats == "0 acrobats ★ 20 humps ★ {gold} of pure silk"
 }
