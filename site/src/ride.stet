@@ -126,7 +126,9 @@ pub fn Ride.tick(edit self, steer: Steer) {
     @humps == old @humps and @progress == min(old @progress + old @speed(), @crossing.length)
   }
 
-  claim @silky_humps == old @silky_humps + (if lands and miss == 0 { 1 } else { 0 })
+  // A hump is silky if there's no clunk at either end of it.
+  spec is_silky = lands and old @crossing.entry == 0 and miss == 0
+  claim @silky_humps == old @silky_humps + (if is_silky { 1 } else { 0 })
 
   // Each hump is the ring's own, and the wheel meets it as the last one left it.
   claim identical(@ring, old @ring)
