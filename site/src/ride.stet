@@ -27,7 +27,7 @@ pub type Ride {
   pub readonly radius: Radius,
   // This counts the humps that are behind the front wheel.
   pub readonly humps: Int = 0,
-  // Of those, this counts the ones that ended with a corner in the dip.
+  // Of those, this counts the ones that were ridden in step, from dip to dip.
   pub readonly silky_humps: Int = 0,
   // A hump's length is settled by the radius at which the front wheel rolls onto it.
   pub readonly crossing: Crossing = perfect,
@@ -176,7 +176,7 @@ fn Ride.enter_next_hump(edit self, progress: Int) {
 
   next = Crossing(@crossing.exit, @length_ahead(1))
   @humps += 1
-  if next.entry == 0 { @silky_humps += 1 }
+  if @crossing.is_in_step() { @silky_humps += 1 }
   @crossing = next
   @progress = progress
 }
