@@ -1,6 +1,9 @@
 import test_tabs { css, wait }
 import ./band { Speaker }
-import ./helpers { Silence, obey_cue, open_show, percent_in_style, set_off, text_of }
+import ./helpers {
+  Silence, obey_cue, open_show, percent_in_style, ride_and_pause, set_off, text_of,
+}
+import ./ride { Steer }
 
 with test_tabs, Speaker = Silence {}
 
@@ -35,4 +38,12 @@ test "each of the worst clunks adds six percent to a lone rider's wobble" {
   expect readings[1].1 - readings[0].1 == 6 * (readings[1].0 - readings[0].0)
   expect readings[1].1 > readings[0].1
   expect percent_in_style(tab, ".tube div") == F64(readings[1].1)
+}
+
+test "the smallest clink shows on the wobble bar" {
+  tab = open_show()
+  act = ride_and_pause(tab, ride => if ride.wobble == 0 { Steer.straight } else { none })
+  expect act.ride.wobble == 818
+  expect tab.attribute(css(".wobble"), "aria-valuenow") == "1"
+  expect percent_in_style(tab, ".tube div") == 1.0
 }
