@@ -1,6 +1,5 @@
 // The billing over the stage, and the scoreboard beside it.
 import ./billing
-import ./ride { breaking_point }
 import ./show
 
 pub view Marquee() {
@@ -15,7 +14,7 @@ pub view Marquee() {
 }
 
 pub view Scoreboard() {
-  live wobble = show.act.ride.wobble * 100 / breaking_point
+  live wobble = show.act.ride.wobble_percent()
 
   <section class="scoreboard" aria-label="Score">
     <dl>

@@ -58,6 +58,14 @@ pub fn Ride.has_fallen(self) -> Bool {
   @wobble == breaking_point
 }
 
+// How full the wobble bar is.
+pub fn Ride.wobble_percent(self) -> Int {
+  claim (result == 0) == (@wobble == 0) and (result == 100) == @has_fallen()
+  claim (result * breaking_point - 100 * @wobble).abs() < breaking_point
+
+  @wobble * 100 / breaking_point
+}
+
 pub fn Ride.share_of_hump(self) -> F64 { F64(@progress) / F64(@crossing.length) }
 
 // How long a hump ahead will be, if the bicycle steers no further. The next hump is 1 ahead.
