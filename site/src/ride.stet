@@ -63,7 +63,7 @@ pub fn Ride.wobble_percent(self) -> Int {
   claim (result == 0) == (@wobble == 0) and (result == 100) == @has_fallen()
   claim (result * breaking_point - 100 * @wobble).abs() < breaking_point
 
-  @wobble * 100 / breaking_point
+  if @wobble == 0 { 0 } else { max(@wobble * 100 / breaking_point, 1) }
 }
 
 pub fn Ride.share_of_hump(self) -> F64 { F64(@progress) / F64(@crossing.length) }
