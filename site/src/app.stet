@@ -14,7 +14,10 @@ with Speaker = WebAudio {}
 var listener = shortcuts.Listener()
 
 fn press_key(event: KeyEvent) {
-  if @listener.press(event, toolbar.commands) is some(command) and not event.repeat { toolbar.run(command) }
+  if @listener.press(event, toolbar.commands) is some(command) and not event.repeat {
+    toolbar.run(command)
+  }
+
   if event.ctrl or event.alt or event.meta { return }
   way = controls.steer_for_key(event.code) else return
   event.prevent_default()
@@ -55,7 +58,9 @@ view Welcome() {
     </p>
     <div class="choices">
       <button class="primary" autofocus on.click={show.start(show.ring_number)}>"Ride!"</button>
-      if show.has_poster { <button on.click={show.return_to_poster()}>"See poster"</button> }
+      if show.has_poster {
+        <button on.click={show.return_to_poster()}>"See poster"</button>
+      }
     </div>
   </section>
 }
