@@ -1,5 +1,5 @@
 // How a wheel falls out of step with the humps, and gets back in.
-import ./ring { Length, side }
+import ./ring { Length, Radius, Ring, side }
 
 // A corner that comes down this near to a dip slides into it.
 pub const catch_width = 400
@@ -55,4 +55,9 @@ pub fn fits(length: Length) -> Bool {
   claim result == (Crossing(0, length).exit == 0)
 
   (length - side).abs() <= catch_width
+}
+
+// The smooth line is no knife edge. A hump fits for at least 31 steps on either side of it.
+pub proof fn the_line_has_width(ring: Ring, hump: Int, radius: Radius) {
+  claim if (radius - ring.line_at(hump)).abs() <= 31 { fits(ring.hump_length(hump, radius)) }
 }

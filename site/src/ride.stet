@@ -37,6 +37,8 @@ pub type Ride {
   claim 0 <= @silky_humps <= @humps
   claim 0 <= @progress <= @crossing.length
   claim 0 <= @wobble <= breaking_point
+  // Only a fall leaves the wheel at the very end of a hump.
+  claim if @wobble < breaking_point { @progress < @crossing.length }
   // A corner that misses its dip does so by over a twenty-fifth of a side, which can be seen.
   claim @crossing.exit == 0 or @crossing.exit.abs() * 25 > side
   // A fall stops the bicycle on the very corner that missed.
@@ -50,7 +52,11 @@ pub fn Ride.new(take ring: Ring) -> Ride {
 }
 
 // One acrobat joins after each lap.
-pub fn Ride.acrobats(self) -> Int { @humps / humps_per_lap }
+pub fn Ride.acrobats(self) -> Int {
+  claim result * humps_per_lap <= @humps < (result + 1) * humps_per_lap
+
+  @humps / humps_per_lap
+}
 
 pub fn Ride.has_fallen(self) -> Bool {
   claim result == (@wobble >= breaking_point)
@@ -109,6 +115,9 @@ pub fn Ride.tick(edit self, steer: Steer) {
     @wobble == min(old @wobble + jolt(miss, old @acrobats()), breaking_point)
   }
 
+  // A corner in its dip always calms a shaken tower.
+  claim if lands and miss == 0 and old @wobble > 0 { @wobble < old @wobble }
+
   // A fall doesn't come out of the blue. It takes 32 acrobats for one clunk to fill an empty bar,
   // and 15 for it to fill half of one.
   claim if old @wobble == 0 and old @acrobats() < 32 { not @has_fallen() }
@@ -164,22 +173,23 @@ pub fn Ride.tick(edit self, steer: Steer) {
   if @has_fallen() { return }
   @radius = (@radius + steer.steps).clamp(inner_curb, rail)
   past_dip = @progress + @speed() - @crossing.length
-  @progress = @crossing.length + min(past_dip, 0)
-  if past_dip < 0 { return }
+  if past_dip < 0 {
+    @progress += @speed()
+    return
+  }
 
-  @land_corner()
-  if not @has_fallen() { @enter_next_hump(past_dip) }
+  wobble = @wobble_after_landing()
+  if wobble == breaking_point { @progress = @crossing.length } else { @enter_next_hump(past_dip) }
+  @wobble = wobble
 }
 
-fn Ride.land_corner(edit self) {
-  proved require @progress == @crossing.length
-
+fn Ride.wobble_after_landing(self) -> Int {
   change = if @crossing.exit == 0 { -forgiveness } else { jolt(@crossing.exit, @acrobats()) }
-  @wobble = (@wobble + change).clamp(0, breaking_point)
+  (@wobble + change).clamp(0, breaking_point)
 }
 
 fn Ride.enter_next_hump(edit self, progress: Int) {
-  require 0 <= progress < top_speed
+  proved require 0 <= progress < top_speed
   proved require not @has_fallen()
 
   next = Crossing(@crossing.exit, @length_ahead(1))
@@ -192,7 +202,7 @@ fn Ride.enter_next_hump(edit self, progress: Int) {
 pub proof fn each_acrobat_magnifies_a_jolt(miss: Miss, acrobats: u32) {
   claim if miss != 0 { jolt(miss, Int(acrobats) + 1) > jolt(miss, acrobats) > 0 }
 
-  // Each adds half of what a lone rider feels, so there's no height at which jolts turn deadly.
+  // Each adds half of what a lone rider feels.
   claim jolt(miss, 0) == 2 * miss.abs()
   claim jolt(miss, Int(acrobats) + 1) - jolt(miss, acrobats) == miss.abs()
 }

@@ -60,7 +60,16 @@ pub fn Ring.hump_length(self, hump: Int, radius: Radius) -> Length {
   claim (result < side) == (radius < @line_at(hump))
   claim (result > side) == (radius > @line_at(hump))
 
+  // It widens as a wedge does, so a small stray makes only a small misfit.
+  claim 0 <= side * radius - result * @line_at(hump) < @line_at(hump)
+
   side * radius / @line_at(hump)
+}
+
+// The line that was found on one lap is still there on the next.
+pub proof fn every_lap_is_alike(ring: Ring, hump: u32) {
+  claim ring.line_at(Int(hump) + humps_per_lap) == ring.line_at(hump)
+  claim if hump < humps_per_lap { ring.line_at(hump) == ring.line[hump] }
 }
 
 // The angle from the starting line to each dip, ending with the whole turn back to the first.

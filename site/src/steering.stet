@@ -5,7 +5,7 @@ import ./ring { Ring, humps_per_lap, side }
 
 // The advice that the player is given.
 pub fn cue(ride: Ride) -> Steer {
-  spec miss = Crossing(ride.crossing.exit, ride.length_ahead(1)).exit
+  spec miss = Crossing(ride.crossing.exit, ride.ring.hump_length(ride.humps + 1, ride.radius)).exit
   claim (result == :inward) == (miss > 0) and (result == :outward) == (miss < 0)
 
   if ride.aim() > catch_width { return :inward }
