@@ -23,3 +23,11 @@ test "the side view has room for six acrobats" {
   (camera, _) = frame(act, each(0.7, 1.6, 3.0))
   for figure in act.figures() { expect figure.perch().y + 0.5 < camera.top }
 }
+
+test "the road reaches the edge of a very wide screen, for a rider who is making for the curb" {
+  var act = with_tower(7)
+  while not act.ride.has_fallen() { act.advance(100.0, :player(:inward)) }
+
+  (camera, _) = frame(act, 4.7)
+  expect act.road().humps.any(hump => hump.right() > camera.right)
+}
