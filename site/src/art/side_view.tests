@@ -1,3 +1,6 @@
+import ../ride { Steer }
+import ../ring { RingNumber }
+
 // An act whose newest acrobat has landed.
 fn with_tower(acrobats: Int) -> Act {
   var act = Act(1)
@@ -30,4 +33,25 @@ test "the road reaches the edge of a very wide screen, for a rider who is making
 
   (camera, _) = frame(act, 4.7)
   expect act.road().humps.any(hump => hump.right() > camera.right)
+}
+
+type Humps = Int where 0 <= it < 31 * 32
+
+test "the road fills the picture from a stray to the end of its tumble, under up to 30 acrobats" (
+  number: RingNumber,
+  smooth_humps: Humps,
+  astray: Steer,
+) {
+  var act = Act(number)
+  while act.ride.humps < smooth_humps { act.advance(100.0, :understudy) }
+
+  while not act.is_frozen() {
+    act.advance(200.0, :player(astray))
+
+    // This is the side view's shape on a monitor of 32 by 9.
+    (camera, _) = frame(act, 4.7)
+    road = act.road()
+    expect road.humps.any(hump => hump.left < camera.left)
+    expect road.humps.any(hump => hump.right() > camera.right)
+  }
 }
