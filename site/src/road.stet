@@ -7,8 +7,8 @@ import ./point { Point, mix }
 import ./ride { Ride }
 import ./ring { side }
 
-// This is enough to fill a wide screen with the shortest humps.
-pub const humps_in_sight = 32
+// This is enough to fill the widest monitor, even when the camera pulls back for a tall tumble.
+pub const humps_in_sight = 64
 
 // A matching hump is an upturned catenary that is 1 long, and meets its neighbors at right angles.
 pub const matching_width = F64(1).asinh()
