@@ -4,6 +4,9 @@ fn ride_for(edit ride: Ride, ticks: Int, steer: Steer) {
 
 // The next tick brings this ride's corner down.
 fn about_to_land(humps: Int, miss: Miss, wobble: Int) -> Ride {
+  require humps >= 0 and 0 <= wobble < breaking_point
+  require miss == 0 or miss.abs() > catch_width
+
   landing = Crossing { ..perfect, exit: miss }
   Ride { ..Ride(Ring(1)), humps, crossing: landing, progress: side - 1, wobble }
 }
