@@ -37,11 +37,7 @@ test "the road reaches the edge of a very wide screen, for a rider who is making
 
 type Humps = Int where 0 <= it < 31 * 32
 
-test "the road fills the picture from a stray to the end of its tumble, under up to 30 acrobats" (
-  number: RingNumber,
-  smooth_humps: Humps,
-  astray: Steer,
-) {
+fn expect_full_road(number: RingNumber, smooth_humps: Humps, astray: Steer) {
   var act = Act(number)
   while act.ride.humps < smooth_humps { act.advance(100.0, :understudy) }
 
@@ -54,4 +50,17 @@ test "the road fills the picture from a stray to the end of its tumble, under up
     expect road.humps.any(hump => hump.left < camera.left)
     expect road.humps.any(hump => hump.right() > camera.right)
   }
+}
+
+test "the road fills the picture from a stray to the end of its tumble, under up to 30 acrobats" (
+  number: RingNumber,
+  smooth_humps: Humps,
+  astray: Steer,
+) {
+  expect_full_road(number, smooth_humps, astray)
+}
+
+test "it does so where the camera pulls far back in the middle of a tall tumble" {
+  expect_full_road(1, 704, :outward)
+  expect_full_road(4, 821, :inward)
 }
