@@ -14,10 +14,10 @@ pub fn Bicycle.new(road: Road) -> Bicycle {
   Bicycle { rear: road.wheel_at(-wheelbase), front: road.wheel_at(0.0) }
 }
 
-pub fn Bicycle.middle(self) -> Point { @rear.axle.toward(@front.axle, 0.5) }
+fn Bicycle.middle(self) -> Point { @rear.axle.toward(@front.axle, 0.5) }
 
 // How far the frame is tipped forward.
-pub fn Bicycle.tilt(self) -> F64 {
+fn Bicycle.tilt(self) -> F64 {
   (@rear.axle.y - @front.axle.y).atan2(@front.axle.x - @rear.axle.x)
 }
 
