@@ -179,3 +179,17 @@ test "until the next ride, no slip of the hand takes the poster away" {
     expect tab.is_visible(css("#poster")) and read_poster(tab) == printed
   }
 }
+
+test "holding Enter on See poster doesn't go on to press Ride again" {
+  tab = open_show()
+  set_off(tab)
+  fall_off(tab)
+  tab.press("escape")
+  tab.focus("See poster")
+  tab.key_down("enter")
+  tab.key_repeat("enter")
+  tab.key_up("enter")
+  expect tab.is_visible(css("#poster"))
+  tab.press("enter")
+  expect text_of(tab, ".cue") == "Ready…"
+}
