@@ -75,3 +75,34 @@ test "a jolt comes as the front axle is over a dip, with its corner visibly out 
     }
   }
 }
+
+fn digest(so_far: u32, numbers: [Int]) -> u32 {
+  var hash = so_far
+  for number in numbers { hash = hash *% 31 +% u32.wrap(number) }
+
+  hash
+}
+
+// Both numbers were taken from the game as it was when Evening was its only show.
+test "Evening has the lines that it always had, and rides them as it always did" {
+  set_time_limit(120s)
+  var lines: u32 = 0, rides: u32 = 0
+  for number in 1..=ring.ring_count {
+    laid = Act(number).ride.ring
+    lines = digest(lines, List.filled_by(64, hump => Int(laid.line_at(hump))))
+  }
+
+  for number in [1, 77, 412, 9999] {
+    var act = Act(number)
+    while not act.ride.has_fallen() {
+      is_astray = act.ride.humps % 40 == 7 or act.ride.humps > 350
+      act.advance(100.0, :player(if is_astray { :outward } else { steering.cue(act.ride) }))
+      now = act.ride
+      rides = digest(rides, [now.radius, now.humps, now.silky_humps, now.progress, now.wobble])
+    }
+
+    expect act.ride.acrobats() >= 10
+  }
+
+  expect (lines, rides) == (589_856_632, 3_448_220_521)
+}

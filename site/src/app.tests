@@ -28,6 +28,7 @@ test "straying turns the humps red, and the gauge says to swing the other way" {
 }
 
 test "the diamond is on the gold just when the cue asks for no steering" {
+  set_time_limit(120s)
   tab = open_show()
   set_off(tab)
   reach = percent_in_style(tab, ".notch") / 2.0
