@@ -2,14 +2,13 @@
 import ./bicycle { Bicycle }
 import ./crossing { Crossing, perfect }
 import ./figure { Figure }
+import ./playbill { Show }
 import ./ride { Ride, Steer, breaking_point, ticks_per_second }
 import ./ring { Radius, Ring, RingNumber, humps_per_lap, side }
 import ./road { Road, humps_in_sight }
 import ./steering
 import ./tower { Sway }
 import ./tumble { Tumble }
-
-const tick_ms = 1000.0 / F64(ticks_per_second)
 
 const sway_change_per_tick = 150
 
@@ -35,13 +34,14 @@ pub type Act {
   // over before the wheel has rolled a quarter of a side.
   claim @sway <= @ride.wobble + max(side / 4 - @ride.progress, 0)
 
-pub fn Act.new(number: RingNumber) -> Act {
+pub fn Act.new(number: RingNumber, show: Show = :evening) -> Act {
   marks = List.filled_by(humps_per_lap, hump => Mark { is_found: hump == 0 })
-  Act { ride: Ride(Ring(number)), marks }
+  Act { ride: Ride(Ring(number), show: show), marks }
 }
 
 pub fn Act.road(self) -> Road { Road(@behind, @ride) }
 
+// The ride's own time, so that a Matinée's sway and scenery are in slow motion too.
 pub fn Act.seconds(self) -> F64 { F64(@ticks) / F64(ticks_per_second) }
 
 pub fn Act.tumble(self) -> Tumble? {
@@ -67,6 +67,7 @@ pub fn Act.advance(edit self, ms: F64, rider: Rider) {
     return
   }
 
+  tick_ms = @ride.show.tick_ms
   @spare_ms += ms
   while @spare_ms >= tick_ms and not @ride.has_fallen() {
     @spare_ms -= tick_ms

@@ -106,3 +106,42 @@ test "Evening has the lines that it always had, and rides them as it always did"
 
   expect (lines, rides) == (589_856_632, 3_448_220_521)
 }
+
+// Rides until it's done, and gives the seconds that took on the clock.
+fn time_until(edit act: Act, rider: Rider, is_done: fn(Ride) -> Bool) -> Text {
+  var ms = 0.0
+  while not is_done(act.ride) {
+    act.advance(2.0, rider)
+    ms += 2.0
+  }
+
+  (ms / 1000.0).to_fixed(1)
+}
+
+test "with hands off in ring 412, every show falls at the same dip" {
+  (show, seconds) = each((Show.matinee, "20.4"), (Show.evening, "13.6"))
+  var act = Act(412, show: show)
+  expect time_until(edit act, :player(:straight), it => it.has_fallen()) == seconds
+  expect (act.ride.acrobats(), act.ride.humps, act.ride.silky_humps) == (0, 22, 2)
+}
+
+test "the first lap on the line takes half as long again in a Matinée" {
+  (show, seconds) = each((Show.matinee, "28.2"), (Show.evening, "18.8"))
+  var act = Act(412, show: show)
+  expect time_until(edit act, :understudy, it => it.humps == 32) == seconds
+}
+
+test "a Matinée looks just like an Evening that's played back slowly" (
+  number: RingNumber,
+  steers: [Steer; 12],
+) {
+  var slow = Act(number, show: :matinee), quick = Act(number)
+  for steer in steers {
+    slow.advance(900.0, :player(steer))
+    quick.advance(600.0, :player(steer))
+    expect (slow.ride.radius, slow.ride.wobble) == (quick.ride.radius, quick.ride.wobble)
+    expect slow.road() == quick.road() and slow.marks == quick.marks
+    if quick.ride.has_fallen() { return }
+    expect slow.figures() == quick.figures()
+  }
+}

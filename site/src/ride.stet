@@ -1,8 +1,10 @@
 // The rules of a ride: steering, rolling, jolts, acrobats and the fall. They use whole numbers and
 // a fixed tick, so a ride goes the same way on every screen.
 import ./crossing { Crossing, Miss, catch_width, perfect }
+import ./playbill { Show }
 import ./ring { Length, Radius, Ring, humps_per_lap, inner_curb, rail, side }
 
+// These are the ride's own seconds, which last longer on the clock in a Matinée.
 pub const ticks_per_second = 250
 
 // The tower falls when its wobble reaches this.
@@ -23,6 +25,7 @@ pub table Steer | steps: Int {
 }
 
 pub type Ride {
+  pub readonly show: Show,
   pub readonly ring: Ring,
   pub readonly radius: Radius,
   // This counts the humps that are behind the front wheel.
@@ -44,11 +47,11 @@ pub type Ride {
   // A fall stops the bicycle on the very corner that missed.
   claim if @wobble == breaking_point { @progress == @crossing.length and @crossing.exit != 0 }
 
-pub fn Ride.new(take ring: Ring) -> Ride {
-  claim result.ring == ring and result.humps == 0 and result.progress == 0
+pub fn Ride.new(take ring: Ring, show: Show = :evening) -> Ride {
+  claim result.show == show and result.ring == ring and result.humps == 0 and result.progress == 0
 
   radius = ring.line_at(0)
-  Ride { ring, radius }
+  Ride { show, ring, radius }
 }
 
 // One acrobat joins after each lap.
@@ -94,7 +97,10 @@ fn Ride.speed(self) -> Int {
   min(first_speed + @acrobats() * speed_gain_per_lap, top_speed)
 }
 
-pub fn Ride.hump_seconds(self) -> F64 { F64(@crossing.length) / F64(@speed() * ticks_per_second) }
+// How long this hump takes on the clock.
+pub fn Ride.hump_seconds(self) -> F64 {
+  F64(@crossing.length) / F64(@speed()) * @show.tick_ms / 1000.0
+}
 
 // The front wheel reaches the end of its hump in the next tick, which brings a corner down.
 spec fn is_landing(ride: Ride) -> Bool {

@@ -1,4 +1,5 @@
 import ./act { Act, Rider }
+import ./playbill { Show }
 
 fn voices_heard(seconds: Int, rider: Rider) -> List<Voice> {
   var act = Act(1), voices = List<Voice>()
@@ -20,4 +21,13 @@ test "a stray stops the tune, and the fall is mourned just once" {
   voices = voices_heard(30, :player(:inward))
   first_clunk = voices.find(:drum) else panic("there was no clunk")
   expect not voices[first_clunk..].has(:calliope) and voices.count(it => it == :brass) == 4
+}
+
+test "the band spreads each beat over its hump, so it plays a Matinée slowly" {
+  (show, half_hump) = each((Show.matinee, 0.441), (Show.evening, 0.294))
+  var act = Act(1, show: show)
+  before = act.ride
+  while act.ride.humps == 0 { act.advance(4.0, :understudy) }
+
+  expect between(before, act.ride)[1].delay.is_near(half_hump, 0.001)
 }
