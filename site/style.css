@@ -149,10 +149,12 @@ h1 {
   text-transform: uppercase;
 }
 
+.venue { font-size: 1.15em; line-height: 1.2; text-align: center }
+#show { color: var(--red) }
 .scoreboard dl { display: flex; justify-content: space-around; gap: 0 8px; margin: 0; text-align: center }
 .scoreboard dt { color: inherit; font: inherit }
 .scoreboard dd { margin: 0; color: var(--red); font-size: clamp(20px, 2.2vw, 34px); line-height: 1.1 }
-#record, #ring { color: inherit }
+#record { color: inherit }
 .wobble { display: flex; align-items: center; gap: 8px }
 .tube { flex: 1; height: 18px; border: 2px solid var(--black); background: var(--straw) }
 .tube div { height: 100%; background: var(--red); transition: width 120ms }

@@ -54,7 +54,7 @@ pub fn for_poster(ride: Ride, stage_name: Str) -> Wording {
     headline: bill.headline,
     boast: bill.boast,
     feats: "{acrobats} ★ {humps} ★ {ride.silky_humps.with_commas()} of pure silk",
-    venue: "Positively the last appearance in Ring No. {ride.ring.number}",
+    venue: "{ride.show.title} ★ Positively the last appearance in Ring No. {ride.ring.number}",
   }
 }
 

@@ -9,7 +9,7 @@ test "the poster bills the tower that was reached" {
     headline: "The Astounding Triple Decker!",
     boast: "Physicians have advised against it",
     feats: "2 acrobats ★ 70 humps ★ 70 of pure silk",
-    venue: "Positively the last appearance in Ring No. 12",
+    venue: "Evening ★ Positively the last appearance in Ring No. 12",
   }
 }
 

@@ -17,11 +17,13 @@ pub view Scoreboard() {
   live wobble = show.act.ride.wobble_percent()
 
   <section class="scoreboard" aria-label="Score">
+    <p class="venue">
+      <span id="show">{show.chosen.title}</span>" in Ring "<span id="ring">{show.ring_number}</span>
+    </p>
     <dl>
       <div><dt>"Acrobats"</dt><dd id="acrobats">{show.act.ride.acrobats()}</dd></div>
       <div><dt>"Humps"</dt><dd id="humps">{show.act.ride.humps}</dd></div>
       <div><dt>"Record"</dt><dd id="record">{show.record}</dd></div>
-      <div><dt>"Ring"</dt><dd id="ring">{show.ring_number}</dd></div>
     </dl>
     <div class="wobble" role="meter" aria-label="Wobble" aria-valuenow={@wobble}>
       "Wobble"

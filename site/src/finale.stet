@@ -5,11 +5,12 @@ import widgets/dialog
 import ./art/poster
 import ./band
 import ./billing
+import ./records
 import ./show
 import ./venue
 
 live stage_name = storage.slot("stage-name", "", shows_notice: false)
-live has_save_failed = @stage_name.has_failed or show.is_record_unsaved or band.is_choice_unsaved
+live has_save_failed = @stage_name.has_failed or records.has_save_failed or band.is_choice_unsaved
 
 pub view Finale() {
   live wording = billing.for_poster(show.act.ride, @stage_name.value)

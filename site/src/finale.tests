@@ -18,7 +18,8 @@ test "a tumble freezes into a poster of that ride, which can be signed and saved
   humps = text_of(tab, "#humps")
   expect tab.name_of(css("#poster"))
     == "THE GREAT QUADRINI in A Person on a Bicycle. The wheels, it must be said, are square. "
-      + "0 acrobats ★ {humps} humps ★ 1 of pure silk. Positively the last appearance in Ring No. 1."
+      + "0 acrobats ★ {humps} humps ★ 1 of pure silk. "
+      + "Evening ★ Positively the last appearance in Ring No. 1."
   expect name_inks(tab).has(ink.red)
 
   tab.type("Your stage name", "Zoé")

@@ -1,8 +1,8 @@
 // The running order of the show, and the act that is in the ring.
-import storage
 import ./act { Act }
 import ./band { Speaker }
 import ./controls { Grip }
+import ./records
 import ./ride { Steer }
 import ./ring { RingNumber }
 import ./score
@@ -15,17 +15,14 @@ pub type Phase = waiting | poised | riding | paused | tumbling | frozen
 const longest_frame_ms = 100.0
 
 pub var phase = Phase.waiting
-pub var act = Act(venue.requested())
+pub var act = Act(venue.requested_ring(), show: venue.requested_show())
 var has_raised_record = false
 
 // The act whose poster was last closed. It's kept in case that was a slip.
 var retired_act: Act? = none
 
-// Stet's notice of a failed save would cover the handlebars, so the poster tells of one instead.
-live saved_record = storage.slot("most-humps", 0, shows_notice: false)
-
-pub live record = @saved_record.value
-pub live is_record_unsaved = @saved_record.has_failed
+pub live chosen = @act.ride.show
+pub live record = records.of(@chosen)
 pub live ring_number = @act.ride.ring.number
 pub live has_poster = @retired_act is not none
 pub live is_under_way = @phase is :poised | :riding
@@ -34,14 +31,14 @@ pub live is_under_way = @phase is :poised | :riding
 pub live is_new_record = @has_raised_record and @act.ride.humps >= @record
 
 task keep_address {
-  restart on @ring_number
+  restart on @ring_number, @chosen
 
-  venue.announce(@ring_number)
+  venue.announce(@ring_number, @chosen)
 }
 
 pub fn start(number: RingNumber) {
   Speaker.wake()
-  @act = Act(number)
+  @act = Act(number, show: @chosen)
   @has_raised_record = false
   @phase = :poised
 }
@@ -54,7 +51,7 @@ pub fn steer(grip: Grip, way: Steer) {
 
 pub fn leave_ring() {
   @retired_act = @act
-  @act = Act(@ring_number)
+  @act = Act(@ring_number, show: @chosen)
   @phase = :waiting
 }
 
@@ -93,7 +90,7 @@ task perform {
 // The understudy starts over before giving away the best of the troupe.
 fn rehearse(ms: F64) {
   @act.advance(ms, :understudy)
-  if @act.ride.acrobats() > 2 { @act = Act(@ring_number) }
+  if @act.ride.acrobats() > 2 { @act = Act(@ring_number, show: @chosen) }
 }
 
 fn advance(ms: F64) {
@@ -110,7 +107,7 @@ fn advance(ms: F64) {
 fn keep_record(humps: Int) {
   if humps <= @record { return }
   @has_raised_record = true
-  @saved_record.change(most => most = max(most, humps))
+  records.raise(@chosen, humps)
 }
 
 // A key that is let go in another window is never reported.

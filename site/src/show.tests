@@ -8,6 +8,18 @@ test "the address chooses the ring" {
   expect text_of(open_show(address: "/?ring=4711"), "#ring") == "4711"
 }
 
+test "the address chooses the show, and one that it doesn't know is Evening" {
+  (asked, title, settled) = each(
+    ("&show=matinee", "Matinée", "&show=matinee"),
+    ("", "Evening", ""),
+    ("&show=evening", "Evening", ""),
+    ("&show=opera", "Evening", ""),
+  )
+
+  tab = open_show(address: "/?ring=77{asked}")
+  expect text_of(tab, "#show, #ring") == "{title} | 77" and tab.address() == "/?ring=77{settled}"
+}
+
 test "an address with no real ring gets one, which outlasts a reload" {
   tab = open_show(address: each("/", "/?ring=0", "/?ring=10000", "/?ring=lion"))
   number = text_of(tab, "#ring")
@@ -16,20 +28,22 @@ test "an address with no real ring gets one, which outlasts a reload" {
   expect text_of(tab, "#ring") == number
 }
 
-test "the poster offers the same ring, a link to it, or a new one" {
-  tab = open_show(address: "/?ring=77")
+test "the poster offers the same ring, a link to it, or a new one, all in the same show" {
+  set_time_limit(120s)
+  (query, title) = each(("&show=matinee", "Matinée"), ("", "Evening"))
+  tab = open_show(address: "/?ring=77{query}")
   set_off(tab)
   fall_off(tab)
   tab.click("Copy link to this ring")
   expect (tab.copied() else "").starts_with("http")
-    and (tab.copied() else "").ends_with("/?ring=77")
+    and (tab.copied() else "").ends_with("/?ring=77{query}")
   tab.click("Ride again")
-  expect text_of(tab, "#ring") == "77"
+  expect text_of(tab, "#show, #ring") == "{title} | 77"
 
   fall_off(tab)
   tab.click("Try a new ring")
-  expect text_of(tab, "#ring") != "77" and tab.address() == "/?ring={text_of(tab, "#ring")}"
-  expect text_of(tab, ".cue") == "Ready…"
+  expect text_of(tab, "#ring") != "77" and tab.address() == "/?ring={text_of(tab, "#ring")}{query}"
+  expect text_of(tab, ".cue") == "Ready…" and text_of(tab, "#show") == title
 }
 
 test "the record is the player's longest ride, and is kept" {

@@ -1,0 +1,26 @@
+// Each show's record over all rings, as the browser keeps it.
+import storage
+import ./playbill { Show }
+
+// Each has a slot of its own, so that tabs in different shows can't save over each other. Evening's
+// is the one from before there were other shows.
+//
+// Stet's notice of a failed save would cover the handlebars, so the poster tells of one instead.
+live matinee = storage.slot("most-humps-matinee", 0, shows_notice: false)
+live evening = storage.slot("most-humps", 0, shows_notice: false)
+
+pub live has_save_failed = @matinee.has_failed or @evening.has_failed
+
+pub fn of(show: Show) -> Int {
+  match show {
+    :matinee => @matinee.value
+    :evening => @evening.value
+  }
+}
+
+pub fn raise(show: Show, tally: Int) {
+  match show {
+    :matinee => @matinee.change(most => most = max(most, tally))
+    :evening => @evening.change(most => most = max(most, tally))
+  }
+}
