@@ -106,7 +106,7 @@ test "leaving the tab pauses the ride and lets go of the keys" {
 // The ink on the ring's floor where the smooth line meets a hump.
 fn ink_on_line(tab: BrowserTab, hump: Int) -> Text {
   box = tab.bounding_box(css(".ring-view canvas"))
-  (angle, reach) = (Ring(1).dip_angles()[hump], F64(Ring(1).line_at(hump)) / 220.0)
+  (angle, reach) = (Ring(1).dip_angles(0)[hump], F64(Ring(1).line_at(hump)) / 220.0)
   up = (5.8 - 0.72 * reach * angle.cos()) / 14.6 * box.width / box.height
   ink_at(tab, ".ring-view canvas", 0.5 + reach * angle.sin() / 14.6, 1.0 - up)
 }

@@ -219,7 +219,7 @@ test "the ring shows where the rider is, and a dot for each hump that strayed" {
   origin = Point(box.width / 2.0, box.height - 5.8 * scale)
   lens = Lens { tab, canvas: ".ring-view canvas", origin, scale, left: -7.3, right: 7.3 }
 
-  dips = act.ride.ring.dip_angles()
+  dips = act.ride.ring.dip_angles(0)
   for hump in 1..=2 {
     radius = act.marks[hump].strayed_to else panic("hump {hump} wasn't strayed on")
     expect lens.ink_at(on_floor(dips[hump], radius)) == red

@@ -4,6 +4,7 @@
 // radius is measured from the middle of the ring, in the steps by which the bicycle steers.
 import math { tau }
 import random
+import ./crossing
 
 pub const side = 10_000
 pub const humps_per_lap = 32
@@ -17,6 +18,9 @@ pub const outermost_line = 1220
 // This is the furthest that the smooth line moves between one hump and the next.
 pub const sharpest_bend = 50
 
+// When the humps are relaid, at least this many would be red on the line before.
+const fewest_new_humps = 8
+
 pub const ring_count = 9999
 
 pub type RingNumber = Int where 1 <= it <= ring_count
@@ -24,36 +28,79 @@ pub type Radius = Int where inner_curb <= it <= rail
 pub type LineRadius = Int where innermost_line <= it <= outermost_line
 pub type Length = Int where side / 3 <= it <= 2 * side
 
-// `line` has the radius at which each hump is exactly one side long. That also says how wide the
+// `radii` has the radius at which each hump is exactly one side long. That also says how wide the
 // hump's wedge is: where the humps bunch the line swings out, and where they spread it swings in.
-pub type Ring { pub readonly number: RingNumber, line: List<LineRadius> }
-  claim @line.size == humps_per_lap
-  claim every hump in 1..humps_per_lap { is_gentle(@line[hump - 1], @line[hump]) }
-  claim is_gentle(@line[humps_per_lap - 1], @line[0])
+type Line { radii: List<LineRadius> }
+  claim @radii.size == humps_per_lap
+  claim every hump in 1..humps_per_lap { is_gentle(@radii[hump - 1], @radii[hump]) }
+  claim is_gentle(@radii[humps_per_lap - 1], @radii[0])
 
 spec fn is_gentle(from: Int, to: Int) -> Bool { (to - from).abs() <= sharpest_bend }
 
-// The ring's number seeds a wavy line, which is then held to bends that the bicycle can follow.
-pub fn Ring.new(number: RingNumber) -> Ring {
-  wanted = wavy_line(number)
-  first = wanted[0]
-  var line: List<LineRadius> = [first]
+// This sets out from `first`, and follows `wanted` by bends that the bicycle can follow.
+fn Line.new(first: LineRadius, wanted: [LineRadius]) -> Line {
+  claim result.radii[0] == first
+
+  var radii: List<LineRadius> = [first]
   for hump in 1..humps_per_lap {
-    invariant line.size == hump and line[0] == first
-    invariant (line[hump - 1] - first).abs() <= (humps_per_lap - hump + 1) * sharpest_bend
+    invariant radii.size == hump and radii[0] == first
+    invariant (radii[hump - 1] - first).abs() <= (humps_per_lap - hump + 1) * sharpest_bend
 
     // The line has to stay near enough to its start to join up with it.
     way_home = (humps_per_lap - hump) * sharpest_bend
     homeward = Int(wanted[hump]).clamp(first - way_home, first + way_home)
-    previous = line[hump - 1]
-    line.push(homeward.clamp(previous - sharpest_bend, previous + sharpest_bend))
+    previous = radii[hump - 1]
+    radii.push(homeward.clamp(previous - sharpest_bend, previous + sharpest_bend))
   }
 
-  Ring { number, line }
+  Line { radii }
+}
+
+// How many of this line's humps would be red for a rider who kept to another.
+fn Line.misfits_along(self, ridden: Line) -> Int {
+  lengths = List.filled_by(humps_per_lap, hump => side * ridden.radii[hump] / @radii[hump])
+  lengths.count(length => not crossing.fits(length))
+}
+
+// The line for the lap after this one. Wavy lines are drawn until one is new enough.
+fn Line.relaid(self, edit rng: random.Rng) -> Line {
+  claim result.radii[0] == @radii[0]
+
+  first = @radii[0]
+  loop {
+    // The waves are turned round the ring until they pass nearest to where every lap starts.
+    waves = wavy_line(edit rng)
+    humps = List.filled_by(humps_per_lap, hump => hump)
+    start = humps.min_by(hump => (waves[hump] - first).abs()) else panic("a lap has no humps")
+    line = Line(first, waves[start..] + waves[..start])
+    if line.misfits_along(self) >= fewest_new_humps { return line }
+  }
+}
+
+// `lines` has the smooth line for each lap, and the last of them stays down for good.
+pub type Ring { pub readonly number: RingNumber, lines: List<Line> }
+  claim @lines.size >= 1
+  // They all cross the starting line at one place, so each leads as gently into the next.
+  claim every line in @lines { line.radii[0] == @lines[0].radii[0] }
+
+// The ring's number seeds all of its lines, and the first is the same however many there are.
+pub fn Ring.new(number: RingNumber, line_count: Int = 1) -> Ring {
+  var rng = random.new(number)
+  waves = wavy_line(edit rng)
+  var lines: List<Line> = [Line(waves[0], waves)]
+  for lap in 1..line_count { lines.push(lines[lap - 1].relaid(edit rng)) }
+
+  Ring { number, lines }
 }
 
 // Humps are counted from the start of the ride, and go on past the end of a lap.
-pub fn Ring.line_at(self, hump: Int) -> LineRadius { @line[hump.floor_mod(humps_per_lap)] }
+fn Ring.line_for(self, hump: Int) -> read Line {
+  @lines[(hump / humps_per_lap).clamp(0, @lines.size - 1)]
+}
+
+pub fn Ring.line_at(self, hump: Int) -> LineRadius {
+  @line_for(hump).radii[hump.floor_mod(humps_per_lap)]
+}
 
 pub fn Ring.hump_length(self, hump: Int, radius: Radius) -> Length {
   // A hump is short inside the line, long outside it, and matches the wheel on it.
@@ -66,25 +113,29 @@ pub fn Ring.hump_length(self, hump: Int, radius: Radius) -> Length {
   side * radius / @line_at(hump)
 }
 
-// The line that was found on one lap is still there on the next.
+// Unless the humps are relaid, the line that was found on one lap is still there on the next.
 pub proof fn every_lap_is_alike(ring: Ring, hump: u32) {
-  claim ring.line_at(Int(hump) + humps_per_lap) == ring.line_at(hump)
-  claim if hump < humps_per_lap { ring.line_at(hump) == ring.line[hump] }
+  claim if ring.lines.size == 1 {
+    ring.line_at(Int(hump) + humps_per_lap) == ring.line_at(hump)
+  }
+
+  claim if hump < humps_per_lap { ring.line_at(hump) == ring.lines[0].radii[hump] }
 }
 
-// The angle from the starting line to each dip, ending with the whole turn back to the first.
-pub fn Ring.dip_angles(self) -> List<F64> {
-  whole = @line.sum(radius => 1.0 / F64(radius))
+// The angle from the starting line to each dip, ending with the whole turn back to the first, as
+// the ring is laid after this many humps.
+pub fn Ring.dip_angles(self, humps: Int) -> List<F64> {
+  radii = @line_for(humps).radii
+  whole = radii.sum(radius => 1.0 / F64(radius))
   var angles: List<F64> = [0.0]
-  for hump, radius in @line { angles.push(angles[hump] + tau / F64(radius) / whole) }
+  for hump, radius in radii { angles.push(angles[hump] + tau / F64(radius) / whole) }
 
   angles
 }
 
 data Wave { per_lap: F64, height: F64, shift: F64 }
 
-fn wavy_line(number: RingNumber) -> List<LineRadius> {
-  var rng = random.new(number)
+fn wavy_line(edit rng: random.Rng) -> List<LineRadius> {
   var waves = List<Wave>()
   for (per_lap, lowest, highest) in [(1.0, 70, 120), (2.0, 70, 95), (3.0, 10, 45)] {
     waves.push(Wave { per_lap, height: F64(rng.between(lowest, highest)), shift: rng.float() })

@@ -29,7 +29,7 @@ pub fn draw(pen: Pen, act: Act) {
   camera = Camera(0.0, -5.8, max(12.5, 14.6 / aspect), aspect)
   camera.aim(pen)
 
-  dips = act.ride.ring.dip_angles()
+  dips = act.ride.ring.dip_angles(act.ride.humps)
   hump = act.ride.humps % humps_per_lap
   angle = mix(dips[hump], dips[hump + 1], act.ride.share_of_hump())
   spot = on_floor(angle, act.ride.radius)
