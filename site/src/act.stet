@@ -15,7 +15,8 @@ const sway_change_per_tick = 150
 // The understudy knows the ring by heart, and rides while the player is away.
 pub type Rider = understudy | player(Steer)
 
-// Whether a hump has ever been ridden where it fits, and where it was last ridden if it didn't.
+// Whether a hump has been ridden where it fits since it was laid, and where it was last ridden if
+// it didn't fit.
 pub data Mark { is_found: Bool = false, strayed_to: Radius? = none }
 
 pub type Act {
@@ -36,7 +37,7 @@ pub type Act {
 
 pub fn Act.new(number: RingNumber, show: Show = :evening) -> Act {
   marks = List.filled_by(humps_per_lap, hump => Mark { is_found: hump == 0 })
-  Act { ride: Ride(Ring(number), show: show), marks }
+  Act { ride: Ride(Ring(number, line_count: show.line_count), show: show), marks }
 }
 
 pub fn Act.road(self) -> Road { Road(@behind, @ride) }
@@ -100,11 +101,13 @@ fn Act.tick(edit self, rider: Rider) {
   // The road behind is the one that was ridden.
   claim @behind == if is_new_hump { old @behind[1..] + [old @ride.crossing] } else { old @behind }
 
-  // A hump is found by rolling onto it where it fits, and in no other way. It then stays found.
+  // A hump is found by rolling onto it where it fits, and in no other way. It then stays found,
+  // until a Gala's next lap begins.
+  spec is_swept = is_new_hump and ridden.show == :gala and ridden.humps % humps_per_lap == 0
   claim every hump in 0..humps_per_lap {
     is_entered = is_new_hump and hump == @ride.humps % humps_per_lap
-    @marks[hump].is_found
-      == ((old @marks)[hump].is_found or (is_entered and crossing.fits(@ride.crossing.length)))
+    stays_found = (old @marks)[hump].is_found and not is_swept
+    @marks[hump].is_found == (stays_found or (is_entered and crossing.fits(@ride.crossing.length)))
   }
 
   (humps, under_wheel) = (@ride.humps, @ride.crossing)
@@ -122,6 +125,7 @@ fn Act.remember(edit self, passed: Crossing) {
   _ = @behind.remove(0)
   @behind.push(passed)
 
+  if @ride.ring.is_relaid_at(@ride.humps) { @marks.fill(Mark {}) }
   edit mark = @marks[@ride.humps % humps_per_lap]
   if crossing.fits(@ride.crossing.length) {
     mark = Mark { is_found: true }

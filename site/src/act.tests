@@ -119,14 +119,14 @@ fn time_until(edit act: Act, rider: Rider, is_done: fn(Ride) -> Bool) -> Text {
 }
 
 test "with hands off in ring 412, every show falls at the same dip" {
-  (show, seconds) = each((Show.matinee, "20.4"), (Show.evening, "13.6"))
+  (show, seconds) = each((Show.matinee, "20.4"), (Show.evening, "13.6"), (Show.gala, "13.6"))
   var act = Act(412, show: show)
   expect time_until(edit act, :player(:straight), it => it.has_fallen()) == seconds
   expect (act.ride.acrobats(), act.ride.humps, act.ride.silky_humps) == (0, 22, 2)
 }
 
 test "the first lap on the line takes half as long again in a Matinée" {
-  (show, seconds) = each((Show.matinee, "28.2"), (Show.evening, "18.8"))
+  (show, seconds) = each((Show.matinee, "28.2"), (Show.evening, "18.8"), (Show.gala, "18.8"))
   var act = Act(412, show: show)
   expect time_until(edit act, :understudy, it => it.humps == 32) == seconds
 }
@@ -143,5 +143,38 @@ test "a Matinée looks just like an Evening that's played back slowly" (
     expect slow.road() == quick.road() and slow.marks == quick.marks
     if quick.ride.has_fallen() { return }
     expect slow.figures() == quick.figures()
+  }
+}
+
+test "only a Gala sweeps its stars away as a lap begins" {
+  (show, stars) = each((Show.matinee, 32), (Show.evening, 32), (Show.gala, 1))
+  var act = Act(412, show: show)
+  for lap in 1..10 {
+    while act.ride.humps < 32 * lap - 1 { act.advance(4.0, :understudy) }
+    expect act.marks.count(it => it.is_found) == 32
+    while act.ride.humps < 32 * lap { act.advance(4.0, :understudy) }
+    expect act.marks.count(it => it.is_found) == stars
+  }
+}
+
+test "it sweeps its dots away too" {
+  var act = Act(412, show: :gala)
+  while act.ride.humps < 28 { act.advance(4.0, :understudy) }
+  while act.ride.humps < 31 { act.advance(4.0, :player(:outward)) }
+  expect act.marks.count(it => it.strayed_to is not none) == 3
+  while act.ride.humps < 32 { act.advance(4.0, :player(:outward)) }
+  expect act.marks[0] == Mark { strayed_to: act.ride.radius }
+  expect act.marks[1..].all(it => it == Mark {})
+}
+
+test "the humps seen beyond a Gala's starting line are already the next lap's" {
+  var gala = Act(412, show: :gala), evening = Act(412)
+  gala.advance(18_000.0, :understudy)
+  evening.advance(18_000.0, :understudy)
+  beyond = gala.road().humps.filter(it => it.number is 32..=39)
+  expect gala.ride.humps == 30 and beyond != evening.road().humps.filter(it => it.number is 32..=39)
+  for shown in beyond {
+    while gala.ride.humps < shown.number { gala.advance(4.0, :player(:straight)) }
+    expect gala.ride.crossing == shown.crossing
   }
 }

@@ -23,6 +23,9 @@ pub view Scoreboard() {
     <dl>
       <div><dt>"Acrobats"</dt><dd id="acrobats">{show.act.ride.acrobats()}</dd></div>
       <div><dt>"Humps"</dt><dd id="humps">{show.act.ride.humps}</dd></div>
+      if show.chosen == :gala {
+        <div><dt>"Pure silk"</dt><dd id="silk">{show.act.ride.silky_humps}</dd></div>
+      }
       <div><dt>"Record"</dt><dd id="record">{show.record}</dd></div>
     </dl>
     <div class="wobble" role="meter" aria-label="Wobble" aria-valuenow={@wobble}>

@@ -8,13 +8,15 @@ import ./playbill { Show }
 // Stet's notice of a failed save would cover the handlebars, so the poster tells of one instead.
 live matinee = storage.slot("most-humps-matinee", 0, shows_notice: false)
 live evening = storage.slot("most-humps", 0, shows_notice: false)
+live gala = storage.slot("most-silk-gala", 0, shows_notice: false)
 
-pub live has_save_failed = @matinee.has_failed or @evening.has_failed
+pub live has_save_failed = @matinee.has_failed or @evening.has_failed or @gala.has_failed
 
 pub fn of(show: Show) -> Int {
   match show {
     :matinee => @matinee.value
     :evening => @evening.value
+    :gala => @gala.value
   }
 }
 
@@ -22,5 +24,6 @@ pub fn raise(show: Show, tally: Int) {
   match show {
     :matinee => @matinee.change(most => most = max(most, tally))
     :evening => @evening.change(most => most = max(most, tally))
+    :gala => @gala.change(most => most = max(most, tally))
   }
 }

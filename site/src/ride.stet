@@ -61,6 +61,9 @@ pub fn Ride.acrobats(self) -> Int {
   @humps / humps_per_lap
 }
 
+// What counts toward the show's record.
+pub fn Ride.tally(self) -> Int { if @show == :gala { @silky_humps } else { @humps } }
+
 pub fn Ride.has_fallen(self) -> Bool {
   claim result == (@wobble >= breaking_point)
 

@@ -102,6 +102,11 @@ pub fn Ring.line_at(self, hump: Int) -> LineRadius {
   @line_for(hump).radii[hump.floor_mod(humps_per_lap)]
 }
 
+// Whether this hump is the first of a new line.
+pub fn Ring.is_relaid_at(self, hump: Int) -> Bool {
+  hump % humps_per_lap == 0 and 0 < hump / humps_per_lap < @lines.size
+}
+
 pub fn Ring.hump_length(self, hump: Int, radius: Radius) -> Length {
   // A hump is short inside the line, long outside it, and matches the wheel on it.
   claim (result < side) == (radius < @line_at(hump))

@@ -28,7 +28,7 @@ pub live has_poster = @retired_act is not none
 pub live is_under_way = @phase is :poised | :riding
 
 // Another tab may have gone further since this ride raised the record.
-pub live is_new_record = @has_raised_record and @act.ride.humps >= @record
+pub live is_new_record = @has_raised_record and @act.ride.tally() >= @record
 
 task keep_address {
   restart on @ring_number, @chosen
@@ -97,17 +97,17 @@ fn advance(ms: F64) {
   before = @act.ride
   @act.advance(ms, :player(controls.steer))
   for note in score.between(before, @act.ride) { band.play(note) }
-  keep_record(@act.ride.humps)
+  keep_record(@act.ride.tally())
   if @act.ride.has_fallen() {
     @phase = if @act.is_frozen() { :frozen } else { :tumbling }
   }
 }
 
 // A record is saved hump by hump, since the page may be closed before the fall.
-fn keep_record(humps: Int) {
-  if humps <= @record { return }
+fn keep_record(tally: Int) {
+  if tally <= @record { return }
   @has_raised_record = true
-  records.raise(@chosen, humps)
+  records.raise(@chosen, tally)
 }
 
 // A key that is let go in another window is never reported.

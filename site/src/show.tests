@@ -11,6 +11,7 @@ test "the address chooses the ring" {
 test "the address chooses the show, and one that it doesn't know is Evening" {
   (asked, title, settled) = each(
     ("&show=matinee", "Matinée", "&show=matinee"),
+    ("&show=gala", "Gala", "&show=gala"),
     ("", "Evening", ""),
     ("&show=evening", "Evening", ""),
     ("&show=opera", "Evening", ""),
@@ -30,7 +31,7 @@ test "an address with no real ring gets one, which outlasts a reload" {
 
 test "the poster offers the same ring, a link to it, or a new one, all in the same show" {
   set_time_limit(120s)
-  (query, title) = each(("&show=matinee", "Matinée"), ("", "Evening"))
+  (query, title) = each(("&show=matinee", "Matinée"), ("", "Evening"), ("&show=gala", "Gala"))
   tab = open_show(address: "/?ring=77{query}")
   set_off(tab)
   fall_off(tab)
