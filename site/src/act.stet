@@ -27,7 +27,8 @@ pub type Act {
   sway: Int = 0,
   ticks: Int = 0,
   spare_ms: F64 = 0.0,
-  tumble_ms: F64 = 0.0,
+  // The time since the ride ended. A triumph takes as long to freeze as a tumble does.
+  ending_ms: F64 = 0.0,
 }
   claim @marks.size == humps_per_lap and @behind.size == humps_in_sight
   claim 0 <= @sway <= breaking_point
@@ -46,10 +47,17 @@ pub fn Act.road(self) -> Road { Road(@behind, @ride) }
 pub fn Act.seconds(self) -> F64 { F64(@ticks) / F64(ticks_per_second) }
 
 pub fn Act.tumble(self) -> Tumble? {
-  if @ride.has_fallen() { Tumble(@ride, @tumble_ms) } else { none }
+  if @ride.has_fallen() { Tumble(@ride, @ending_ms) } else { none }
 }
 
-pub fn Act.is_frozen(self) -> Bool { @tumble_ms >= tumble.duration_ms }
+// This runs from 0 until a Gala is won, to 1 when its triumph is frozen.
+fn Act.triumph(self) -> F64 {
+  if @ride.has_triumphed() { @ending_ms / tumble.duration_ms } else { 0.0 }
+}
+
+pub fn Act.tower_height(self) -> F64 { tower.height(@ride, @triumph()) }
+
+pub fn Act.is_frozen(self) -> Bool { @ending_ms >= tumble.duration_ms }
 
 pub fn Act.bicycle(self) -> Bicycle {
   rolling = Bicycle(@road())
@@ -58,19 +66,19 @@ pub fn Act.bicycle(self) -> Bicycle {
 
 pub fn Act.figures(self) -> List<Figure> {
   sway = Sway { strength: F64(@sway) / F64(breaking_point), seconds: @seconds() }
-  standing = tower.stack(@ride, @road(), sway)
+  standing = tower.stack(@ride, @road(), sway, @triumph())
   @tumble()?.fling(standing) else standing
 }
 
 pub fn Act.advance(edit self, ms: F64, rider: Rider) {
-  if @ride.has_fallen() {
-    @tumble_ms = min(@tumble_ms + ms, tumble.duration_ms)
+  if @ride.is_over() {
+    @ending_ms = min(@ending_ms + ms, tumble.duration_ms)
     return
   }
 
   tick_ms = @ride.show.tick_ms
   @spare_ms += ms
-  while @spare_ms >= tick_ms and not @ride.has_fallen() {
+  while @spare_ms >= tick_ms and not @ride.is_over() {
     @spare_ms -= tick_ms
     @tick(rider)
   }
@@ -103,9 +111,10 @@ fn Act.tick(edit self, rider: Rider) {
 
   // A hump is found by rolling onto it where it fits, and in no other way. It then stays found,
   // until a Gala's next lap begins.
-  spec is_swept = is_new_hump and ridden.show == :gala and ridden.humps % humps_per_lap == 0
+  spec rolls_on = is_new_hump and not ridden.has_triumphed()
+  spec is_swept = rolls_on and ridden.show == :gala and ridden.humps % humps_per_lap == 0
   claim every hump in 0..humps_per_lap {
-    is_entered = is_new_hump and hump == @ride.humps % humps_per_lap
+    is_entered = rolls_on and hump == @ride.humps % humps_per_lap
     stays_found = (old @marks)[hump].is_found and not is_swept
     @marks[hump].is_found == (stays_found or (is_entered and crossing.fits(@ride.crossing.length)))
   }
@@ -125,6 +134,8 @@ fn Act.remember(edit self, passed: Crossing) {
   _ = @behind.remove(0)
   @behind.push(passed)
 
+  // A Gala that's been won stops on the starting line, so the hump beyond it isn't ridden.
+  if @ride.has_triumphed() { return }
   if @ride.ring.is_relaid_at(@ride.humps) { @marks.fill(Mark {}) }
   edit mark = @marks[@ride.humps % humps_per_lap]
   if crossing.fits(@ride.crossing.length) {

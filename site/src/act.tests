@@ -178,3 +178,17 @@ test "the humps seen beyond a Gala's starting line are already the next lap's" {
     expect gala.ride.crossing == shown.crossing
   }
 }
+
+test "a Gala that's ridden on its lines triumphs at 152.1 seconds, and keeps its last stars" {
+  var act = Act(412, show: :gala)
+  expect time_until(edit act, :understudy, it => it.is_over()) == "152.1"
+  expect act.ride.has_triumphed() and act.ride.silky_humps == 320 and not act.is_frozen()
+  act.advance(1800.0, :player(:inward))
+  expect act.is_frozen() and act.tumble() is none and act.marks.all(it => it.is_found)
+}
+
+test "the other shows ride on past 320 humps" {
+  var act = Act(412, show: each(:matinee, :evening))
+  act.advance(240_000.0, :understudy)
+  expect act.ride.humps > 330 and not act.ride.is_over()
+}

@@ -49,12 +49,18 @@ pub fn for_poster(ride: Ride, stage_name: Str) -> Wording {
   name = unicode.trim(stage_name)
   acrobats = ride.acrobats().with_noun("acrobat", "acrobats")
   humps = ride.humps.with_noun("hump", "humps")
+  occasion = if ride.has_triumphed() {
+    "An unrivaled triumph"
+  } else {
+    "Positively the last appearance"
+  }
+
   Wording {
     star: unicode.upper(if name.is_empty() { unknown_star } else { name }),
     headline: bill.headline,
     boast: bill.boast,
     feats: "{acrobats} ★ {humps} ★ {ride.silky_humps.with_commas()} of pure silk",
-    venue: "{ride.show.title} ★ Positively the last appearance in Ring No. {ride.ring.number}",
+    venue: "{ride.show.title} ★ {occasion} in Ring No. {ride.ring.number}",
   }
 }
 

@@ -20,3 +20,15 @@ test "the poster counts as pure silk just the humps where the ribbon was gold" {
   gold = act.road().humps.count(it => 0 <= it.number < 20 and it.crossing.is_in_step())
   expect for_poster(act.ride, "").feats == "0 acrobats ★ 20 humps ★ {gold} of pure silk"
 }
+
+test "a triumph has a poster of its own" {
+  var act = Act(412, show: :gala)
+  while not act.is_frozen() { act.advance(100.0, :understudy) }
+  expect for_poster(act.ride, "") == Wording {
+    star: "THE GREAT QUADRINI",
+    headline: "Infinity Outnumbered!!!",
+    boast: "All of history was merely the opening act",
+    feats: "10 acrobats ★ 320 humps ★ 320 of pure silk",
+    venue: "Gala ★ An unrivaled triumph in Ring No. 412",
+  }
+}

@@ -34,7 +34,13 @@ pub view Finale() {
     ></canvas>
     <div class="box-office">
       <h2>
-        if show.is_new_record { "A new record!" } else { "What a finish!" }
+        if show.act.ride.has_triumphed() {
+          "A triumph!"
+        } else if show.is_new_record {
+          "A new record!"
+        } else {
+          "What a finish!"
+        }
       </h2>
       <label>
         "Your stage name"

@@ -48,7 +48,7 @@ view Gauge() {
     <p class="cue">
       match show.phase {
         :poised => "Ready…"
-        :tumbling | :frozen => "Timber!"
+        :ending | :frozen => if show.act.ride.has_fallen() { "Timber!" } else { "Bravo!" }
         else => "{advice(@cue, @is_in_step)}"
       }
     </p>

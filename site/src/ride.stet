@@ -1,7 +1,7 @@
 // The rules of a ride: steering, rolling, jolts, acrobats and the fall. They use whole numbers and
 // a fixed tick, so a ride goes the same way on every screen.
 import ./crossing { Crossing, Miss, catch_width, perfect }
-import ./playbill { Show }
+import ./playbill { Show, gala_laps }
 import ./ring { Length, Radius, Ring, humps_per_lap, inner_curb, rail, side }
 
 // These are the ride's own seconds, which last longer on the clock in a Matinée.
@@ -46,6 +46,8 @@ pub type Ride {
   claim @crossing.exit == 0 or @crossing.exit.abs() * 25 > side
   // A fall stops the bicycle on the very corner that missed.
   claim if @wobble == breaking_point { @progress == @crossing.length and @crossing.exit != 0 }
+  // A Gala goes no further than its triumph, and can't end in a fall as well.
+  claim if @show == :gala and @humps >= 320 { @humps == 320 and @wobble < breaking_point }
 
 pub fn Ride.new(take ring: Ring, show: Show = :evening) -> Ride {
   claim result.show == show and result.ring == ring and result.humps == 0 and result.progress == 0
@@ -62,13 +64,23 @@ pub fn Ride.acrobats(self) -> Int {
 }
 
 // What counts toward the show's record.
-pub fn Ride.tally(self) -> Int { if @show == :gala { @silky_humps } else { @humps } }
+pub fn Ride.tally(self) -> Int {
+  if @show == :gala { @silky_humps } else { @humps }
+}
 
 pub fn Ride.has_fallen(self) -> Bool {
   claim result == (@wobble >= breaking_point)
 
   @wobble == breaking_point
 }
+
+pub fn Ride.has_triumphed(self) -> Bool {
+  claim result == (@show == :gala and @humps == 320)
+
+  @show == :gala and @acrobats() == gala_laps
+}
+
+pub fn Ride.is_over(self) -> Bool { @has_fallen() or @has_triumphed() }
 
 // How full the wobble bar is.
 pub fn Ride.wobble_percent(self) -> Int {
@@ -107,7 +119,7 @@ pub fn Ride.hump_seconds(self) -> F64 {
 
 // The front wheel reaches the end of its hump in the next tick, which brings a corner down.
 spec fn is_landing(ride: Ride) -> Bool {
-  not ride.has_fallen() and ride.progress + ride.speed() >= ride.crossing.length
+  not ride.is_over() and ride.progress + ride.speed() >= ride.crossing.length
 }
 
 pub fn Ride.tick(edit self, steer: Steer) {
@@ -133,11 +145,11 @@ pub fn Ride.tick(edit self, steer: Steer) {
   claim if 2 * old @wobble <= breaking_point and old @acrobats() < 15 { not @has_fallen() }
 
   // The bicycle never stands still, and steers by no more than a step.
-  claim @has_fallen() or @humps > old @humps or @progress > old @progress
+  claim @has_fallen() or old @has_triumphed() or @humps > old @humps or @progress > old @progress
   claim (@radius - old @radius).abs() <= 1
 
   // It goes the way that it's steered, unless the curb or the rail is in the way.
-  claim if not old @has_fallen() {
+  claim if not old @is_over() {
     match steer {
       :inward => @radius == max(old @radius - 1, inner_curb)
       :straight => @radius == old @radius
@@ -148,7 +160,7 @@ pub fn Ride.tick(edit self, steer: Steer) {
   // A hump counts once its corner has landed without a fall, and no ground is lost at a dip.
   claim if lands and not @has_fallen() {
     @humps == old @humps + 1 and @progress == old @progress + old @speed() - old @crossing.length
-  } else {
+  } else if not old @has_triumphed() {
     @humps == old @humps and @progress == min(old @progress + old @speed(), @crossing.length)
   }
 
@@ -157,7 +169,7 @@ pub fn Ride.tick(edit self, steer: Steer) {
   claim @silky_humps == old @silky_humps + (if is_silky { 1 } else { 0 })
 
   // Each hump is the ring's own, and the wheel meets it as the last one left it.
-  claim identical(@ring, old @ring)
+  claim identical(@ring, old @ring) and @show == old @show
   claim if @humps > old @humps {
     @crossing == Crossing(old @crossing.exit, @ring.hump_length(@humps, @radius))
   } else {
@@ -176,10 +188,10 @@ pub fn Ride.tick(edit self, steer: Steer) {
     @acrobats() == old @acrobats()
   }
 
-  // A fall is final.
-  claim if old @has_fallen() { identical(self, old self) }
+  // A fall is final, and so is a triumph.
+  claim if old @has_fallen() or old @has_triumphed() { identical(self, old self) }
 
-  if @has_fallen() { return }
+  if @is_over() { return }
   @radius = (@radius + steer.steps).clamp(inner_curb, rail)
   past_dip = @progress + @speed() - @crossing.length
   if past_dip < 0 {
@@ -199,7 +211,7 @@ fn Ride.wobble_after_landing(self) -> Int {
 
 fn Ride.enter_next_hump(edit self, progress: Int) {
   proved require 0 <= progress < top_speed
-  proved require not @has_fallen()
+  proved require not @is_over()
 
   next = Crossing(@crossing.exit, @length_ahead(1))
   @humps += 1

@@ -51,6 +51,17 @@ test "a lap earns an acrobat, unless its last dip brings the tower down" {
   expect shaky.acrobats() == 0 and shaky.has_fallen()
 }
 
+test "a Gala's last corner is a fall if it fills the bar, and otherwise a triumph" {
+  (wobble, ending) = each((89_000, (true, false, 9, 319)), (88_999, (false, true, 10, 320)))
+  var ride = Ride { ..about_to_land(319, each(1000, -1000), wobble), show: :gala }
+  ride.tick(:straight)
+  expect (ride.has_fallen(), ride.has_triumphed(), ride.acrobats(), ride.humps) == ending
+
+  ended = ride
+  ride_for(edit ride, 500, :outward)
+  expect ride == ended
+}
+
 test "a rider who holds one course falls within two laps" (number: ring.RingNumber, steer: Steer) {
   var ride = Ride(Ring(number))
   while not ride.has_fallen() and ride.acrobats() < 2 { ride.tick(steer) }

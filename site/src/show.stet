@@ -9,7 +9,7 @@ import ./score
 import ./venue
 
 // `poised` is a moment's grace before the bicycle moves, in which to find the keys.
-pub type Phase = waiting | poised | riding | paused | tumbling | frozen
+pub type Phase = waiting | poised | riding | paused | ending | frozen
 
 // After a stall, the ride loses time rather than leap ahead of the player.
 const longest_frame_ms = 100.0
@@ -76,7 +76,7 @@ task count_in {
 }
 
 task perform {
-  run while @phase is :waiting | :riding | :tumbling
+  run while @phase is :waiting | :riding | :ending
 
   var last_frame = await Window.next_frame()
   loop {
@@ -98,8 +98,8 @@ fn advance(ms: F64) {
   @act.advance(ms, :player(controls.steer))
   for note in score.between(before, @act.ride) { band.play(note) }
   keep_record(@act.ride.tally())
-  if @act.ride.has_fallen() {
-    @phase = if @act.is_frozen() { :frozen } else { :tumbling }
+  if @act.ride.is_over() {
+    @phase = if @act.is_frozen() { :frozen } else { :ending }
   }
 }
 

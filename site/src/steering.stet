@@ -1,7 +1,8 @@
 // Which way to steer, and the proof that every ring's smooth line can be steered.
 import ./crossing { Crossing, catch_width, perfect }
+import ./playbill { Show }
 import ./ride { Ride, Steer, top_speed }
-import ./ring { Ring, humps_per_lap, side }
+import ./ring { Ring, side }
 
 // The advice that the player is given.
 pub fn cue(ride: Ride) -> Steer {
@@ -24,19 +25,19 @@ pub fn follow_line(ride: Ride) -> Steer {
 // The wheel is in step on a matching hump, the tower is still, and there is time to steer to the
 // next hump's line, even at top speed.
 spec fn is_on_line(ride: Ride) -> Bool {
-  next_hump = (ride.humps + 1) % humps_per_lap
-  steps_to_go = (ride.ring.line_at(next_hump) - ride.radius).abs()
+  steps_to_go = (ride.ring.line_at(ride.humps + 1) - ride.radius).abs()
   ride.crossing == perfect and ride.wobble == 0 and steps_to_go * top_speed <= side - ride.progress
 }
 
-// Together, these two say that `follow_line` keeps a ride perfect for ever, in any ring.
-pub proof fn starts_on_line(ring: Ring) { claim is_on_line(Ride(ring)) }
+// Together, these two say that `follow_line` keeps a ride perfect in any ring, for ever or until
+// its triumph.
+pub proof fn starts_on_line(ring: Ring, show: Show) { claim is_on_line(Ride(ring, show: show)) }
 
 pub fn tick_along_line(edit ride: Ride) {
   claim if is_on_line(old ride) { is_on_line(ride) }
 
   // It doesn't get there by standing still, by swerving as no player can, or by changing the ring.
-  claim if is_on_line(old ride) {
+  claim if is_on_line(old ride) and not old ride.has_triumphed() {
     ride.humps > old ride.humps or ride.progress > old ride.progress
   }
 

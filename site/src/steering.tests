@@ -1,3 +1,4 @@
+import ./act { Act }
 import ./ride { ticks_per_second }
 import ./ring { RingNumber, humps_per_lap, ring_count }
 
@@ -13,6 +14,22 @@ test "slow fingers that obey the cue ride twelve laps without a clunk, in every 
     while ride.acrobats() < 12 and ride.wobble == 0 { hold(edit ride, cue(ride)) }
 
     expect (number, ride.wobble, ride.silky_humps) == (number, 0, 12 * humps_per_lap)
+  }
+}
+
+// This knows only whether the next hump is gold, too short or too long.
+fn read_road(ride: Ride) -> Steer {
+  length = ride.length_ahead(1)
+  if length > 10_400 { :inward } else if length < 9600 { :outward } else { :straight }
+}
+
+test "slow fingers that steer by the road win the Gala without a clunk, in every ring" {
+  set_time_limit(5m)
+  for number in 1..=ring_count {
+    var ride = Act(number, show: :gala).ride
+    while not ride.is_over() { hold(edit ride, read_road(ride)) }
+
+    expect (number, ride.has_triumphed(), ride.silky_humps) == (number, true, 320)
   }
 }
 

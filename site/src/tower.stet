@@ -26,40 +26,45 @@ fn Bump.new(road: Road, front_x: F64) -> Bump {
   Bump { tilt: (rear - front).atan2(wheelbase), heave: (rear + front) / 2.0 }
 }
 
-// Gives the figures from the rider up.
-pub fn stack(ride: Ride, road: Road, sway: Sway) -> List<Figure> {
+// Gives the figures from the rider up. As `triumph` goes from 0 to 1, the last acrobat leaps on,
+// and the tower straightens up for its poster.
+pub fn stack(ride: Ride, road: Road, sway: Sway, triumph: F64) -> List<Figure> {
+  unrest = 1.0 - triumph
   bicycle = Bicycle(road)
   pedals = [bicycle.pedal(false), bicycle.pedal(true)]
-  lean = Bump(road, 0.0).tilt + sway.lean_at(0) / 2.0
+  lean = unrest * (Bump(road, 0.0).tilt + sway.lean_at(0) / 2.0)
   var figures: List<Figure> = [
     figure.riding(bicycle.place(saddle), lean, bicycle.place(handlebar), pedals),
   ]
 
   for story in 1..=ride.acrobats() {
-    acrobat = balance(story, figures[story - 1].perch(), road, sway)
-    figures.push(if story == ride.acrobats() { leap(acrobat, leap_share(ride)) } else { acrobat })
+    acrobat = balance(story, figures[story - 1].perch(), road, sway, unrest)
+    is_newest = story == ride.acrobats()
+    figures.push(if is_newest { leap(acrobat, leap_share(ride, triumph)) } else { acrobat })
   }
 
-  for edit performer in figures { performer.is_alarmed = sway.strength > 0.4 }
+  for edit performer in figures { performer.is_alarmed = unrest * sway.strength > 0.4 }
 
   figures
 }
 
 // A jolt takes time to climb the tower, and grows as it goes.
-fn balance(story: Int, perch: Point, road: Road, sway: Sway) -> Figure {
+fn balance(story: Int, perch: Point, road: Road, sway: Sway, unrest: F64) -> Figure {
   Bump { tilt, heave } = Bump(road, -min(0.09 * F64(story), 3.0))
   jolt = (tilt + 0.3 * heave) * (1.0 + 0.4 * F64(story))
-  lean = (jolt + sway.lean_at(story)).clamp(-0.7, 0.7)
-  figure.standing(story, perch.plus(Point(0.0, 0.3 * max(heave, 0.0))), lean, 2.0 * lean)
+  lean = unrest * (jolt + sway.lean_at(story)).clamp(-0.7, 0.7)
+  figure.standing(story, perch.plus(Point(0.0, 0.3 * unrest * max(heave, 0.0))), lean, 2.0 * lean)
 }
 
 // The number of acrobats, rising smoothly as each one leaps, for a camera to follow.
-pub fn height(ride: Ride) -> F64 {
-  max(F64(ride.acrobats()) - (1.0 - leap_share(ride)).powi(2), 0.0)
+pub fn height(ride: Ride, triumph: F64) -> F64 {
+  max(F64(ride.acrobats()) - (1.0 - leap_share(ride, triumph)).powi(2), 0.0)
 }
 
-// How much of the newest acrobat's leap is over.
-fn leap_share(ride: Ride) -> F64 {
+// How much of the newest acrobat's leap is over. A bicycle that has triumphed has stopped, so that
+// leap goes by the clock.
+fn leap_share(ride: Ride, triumph: F64) -> F64 {
+  if ride.has_triumphed() { return min(2.0 * triumph, 1.0) }
   into_lap = F64(ride.humps % humps_per_lap) + ride.share_of_hump()
   min(into_lap / leap_humps, 1.0)
 }

@@ -122,3 +122,24 @@ test "however a tower is steered, it leans at a missed dip, and never without on
     if act.ride.crossing.entry != 0 { expect not is_upright }
   }
 }
+
+test "at a triumph the tenth acrobat leaps on, and even a shaken tower ends up standing straight" {
+  var act = Act(5, show: :gala)
+  is_shaken = each(false, true)
+  while act.ride.humps < 316 { act.advance(4.0, :understudy) }
+  while not act.ride.is_over() {
+    act.advance(4.0, if is_shaken { :player(:outward) } else { :understudy })
+  }
+
+  expect act.ride.has_triumphed() and (act.ride.wobble > 50_000) == is_shaken
+  expect act.figures()[10].hips.x > 4.0
+  while not act.is_frozen() { act.advance(100.0, :player(:outward)) }
+
+  figures = act.figures()
+  expect figures.size == 11 and figures.all(it => it.lean == 0.0 and not it.is_alarmed)
+  for story in 1..=10 {
+    feet = figures[story].hips.minus(Point(0.0, 0.54 * figures[story].size()))
+    perch = figures[story - 1].perch()
+    expect feet.x.is_near(perch.x, 1e-9) and feet.y.is_near(perch.y, 1e-9)
+  }
+}

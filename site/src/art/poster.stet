@@ -1,4 +1,4 @@
-// The souvenir poster, with the frozen tumble in the middle. The sheet is 100 wide and 140 high.
+// The souvenir poster, with the frozen ending in the middle. The sheet is 100 wide and 140 high.
 import browser
 import ../act { Act }
 import ../billing { Wording }

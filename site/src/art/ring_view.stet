@@ -5,7 +5,6 @@ import ../act { Act }
 import ../bicycle { saddle }
 import ../point { Point, mix }
 import ../ring { humps_per_lap, inner_curb, rail }
-import ../tower
 import ./camera { Camera, aspect_of }
 import ./ink { Pen, black, gold, maroon, paper, red, straw }
 import ./machine
@@ -43,7 +42,7 @@ pub fn draw(pen: Pen, act: Act) {
   draw_marks(pen, act, dips)
 
   // A tall tower is shrunk, so that it still fits when it's on the far side.
-  size = min(1.0, (camera.top - 4.2) / (3.0 + 0.8 * tower.height(act.ride)))
+  size = min(1.0, (camera.top - 4.2) / (3.0 + 0.8 * act.tower_height()))
   draw_act(pen, act, spot, angle, size)
 }
 

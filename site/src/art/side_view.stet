@@ -3,7 +3,6 @@ import ../act { Act }
 import ../figure { Figure }
 import ../point { Point, mix }
 import ../road { wheelbase }
-import ../tower
 import ./camera { Camera, aspect_of }
 import ./humps
 import ./ink { Pen, black, gold, paper }
@@ -29,7 +28,7 @@ pub fn draw(pen: Pen, act: Act) {
 
 // Gives what the picture shows, and the part of that which the close-up covers.
 fn frame(act: Act, aspect: F64) -> (Camera, Camera?) {
-  for_tower = max(min(4.0 + 0.8 * tower.height(act.ride), tallest), narrowest / aspect)
+  for_tower = max(min(4.0 + 0.8 * act.tower_height(), tallest), narrowest / aspect)
   height = match act.tumble() {
     some(tumble) => mix(for_tower, frame_everyone(act.figures(), aspect).height(), tumble.share)
     none => for_tower
