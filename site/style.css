@@ -109,6 +109,7 @@ h1 {
 .lever.held { background: var(--red); color: var(--paper) }
 
 .gauge {
+  position: relative;
   display: grid;
   flex: 1;
   align-content: center;
@@ -120,7 +121,16 @@ h1 {
   text-transform: uppercase;
 }
 
-.cue { font-size: clamp(min(16px, 4vw), 2vw, 26px); font-weight: bold; line-height: 1.2; text-align: center; white-space: nowrap }
+.cue {
+  z-index: 1;
+  min-height: 1.2em;
+  font-size: clamp(min(16px, 4vw), 2vw, 26px);
+  font-weight: bold;
+  line-height: 1.2;
+  text-align: center;
+  white-space: nowrap;
+}
+
 .astray .cue { color: var(--paper) }
 .track { position: relative; height: 26px; background: var(--red) }
 .notch { height: 100%; margin: auto; background: var(--gold) }
@@ -136,6 +146,25 @@ h1 {
   background: var(--paper);
   transform: translate(-50%, -50%) rotate(45deg);
   transition: left 50ms linear;
+}
+
+/* The gauge keeps its size behind the curtain, so that the stage doesn't jump as it opens. */
+.gauge:has(.curtain) .legend { visibility: hidden }
+
+.curtain {
+  position: absolute;
+  inset: 0;
+  display: grid;
+  place-content: end center;
+  padding: 0 2px 0.8em;
+  border: var(--rule);
+  box-shadow: inset 0 -5px var(--gold);
+  background: repeating-linear-gradient(90deg, var(--maroon) 0 16px, #6b100f 0 22px);
+  color: var(--paper);
+  font-size: clamp(10px, 3.4vw, 16px);
+  font-weight: bold;
+  line-height: 1.1;
+  text-align: center;
 }
 
 .scoreboard {

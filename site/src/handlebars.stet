@@ -43,19 +43,24 @@ fn percent_of_gauge(miss: Int) -> F64 { 50.0 * F64(miss) / F64(worst_miss) }
 view Gauge() {
   live cue = steering.cue(show.act.ride)
   live is_in_step = show.act.ride.crossing.is_in_step()
+  live is_curtained = show.chosen == :gala and (@is_in_step or show.act.ride.has_triumphed())
 
-  <div class="gauge" class.astray={@cue != :straight}>
+  // What the curtain hides is left out of the page, so that a screen reader can't find it either.
+  <div class="gauge" class.astray={@cue != :straight and not @is_curtained}>
     <p class="cue">
       match show.phase {
         :poised => "Ready…"
         :ending | :frozen => if show.act.ride.has_fallen() { "Timber!" } else { "Bravo!" }
-        else => "{advice(@cue, @is_in_step)}"
+        else => if not @is_curtained { "{advice(@cue, @is_in_step)}" }
       }
     </p>
     <div class="track" aria-hidden="true">
       <div class="notch" style.width="{percent_of_gauge(2 * catch_width)}%"></div>
-      <div class="needle" style.left="{50.0 + percent_of_gauge(show.act.ride.aim())}%"></div>
+      if not @is_curtained {
+        <div class="needle" style.left="{50.0 + percent_of_gauge(show.act.ride.aim())}%"></div>
+      }
     </div>
     <p class="legend"><span>"Corner lands late"</span><span>"Corner lands early"</span></p>
+    if @is_curtained { <p class="curtain">"Watch the road"</p> }
   </div>
 }

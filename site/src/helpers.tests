@@ -64,10 +64,10 @@ pub fn fall_off(tab: BrowserTab) {
 
 data Hold { steer: Steer, time: Duration = 0s }
 
-// Rides ring 1 by the keys, holding each choice for a tenth of a second, and pauses when there's
-// none. It gives an act that was steered in the same way, which the page should now be showing.
-pub fn ride_and_pause(tab: BrowserTab, choose: fn(Ride) -> Steer?) -> Act {
-  var act = Act(1), holds = List<Hold>()
+// Steers both an act and the page, which is at the same point of the same ride. Each choice is held
+// for a tenth of a second, until there's none.
+pub fn ride_by_keys(tab: BrowserTab, edit act: Act, choose: fn(Ride) -> Steer?) {
+  var holds = List<Hold>()
   while choose(act.ride) is some(steer) {
     act.advance(100.0, :player(steer))
     if holds.last()?.steer != steer { holds.push(Hold { steer }) }
@@ -75,13 +75,18 @@ pub fn ride_and_pause(tab: BrowserTab, choose: fn(Ride) -> Steer?) -> Act {
   }
 
   // Each step is slow in Chromium, so a key is held in one wait.
-  set_off(tab)
   for hold in holds {
     if key_for(hold.steer) is some(key) { tab.key_down(key) }
     wait(hold.time)
     if key_for(hold.steer) is some(key) { tab.key_up(key) }
   }
+}
 
+// Rides ring 1 by the keys, and then pauses. It gives the act that the page should now be showing.
+pub fn ride_and_pause(tab: BrowserTab, choose: fn(Ride) -> Steer?) -> Act {
+  var act = Act(1)
+  set_off(tab)
+  ride_by_keys(tab, edit act, choose)
   tab.press("p")
   expect text_of(tab, "#humps") == "{act.ride.humps}"
   expect needle(tab).is_near(50.0 + F64(act.ride.aim()) / 60.0, 0.001)
