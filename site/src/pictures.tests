@@ -7,7 +7,7 @@ import ./band { Speaker }
 import ./helpers { Silence, fall_off, open_show, ride_and_pause, set_off }
 import ./point { Point, mix }
 import ./ride { Steer }
-import ./road { Road, Wheel, level, wheelbase }
+import ./road { Hump, Road, Wheel, level, wheelbase }
 import ./steering
 
 with test_tabs, Speaker = Silence {}
@@ -25,8 +25,8 @@ fn Lens.shows(self, x: F64, margin: F64) -> Bool { @left + margin < x < @right -
 
 // A small window is quick to draw. Measuring it moves the test to Chromium before any riding is
 // done.
-fn open_small() -> BrowserTab {
-  tab = open_show()
+fn open_small(address: Str = "/?ring=1") -> BrowserTab {
+  tab = open_show(address: address)
   tab.resize(400, 330)
   _ = tab.bounding_box(css("main"))
   tab
@@ -56,13 +56,28 @@ fn close_up_lens(tab: BrowserTab) -> Lens {
   Lens { tab, canvas: ".side-view canvas", origin, scale, left: -1.1, right: 1.1 }
 }
 
-// Each hump has its true height, and is gold just if it's within 4% of a side.
+// Each hump has its true height, and is gold just if it's within 4% of a side. The red ones that
+// haven't been passed say which way they're wrong.
 fn expect_humps(lens: Lens, road: Road) {
   for hump in road.humps.filter(it => lens.shows(it.middle(), 0.05)) {
     (x, top) = (hump.middle(), hump.height_at(hump.middle()))
     expect lens.ink_at(Point(x, top - 0.015)) == black
     expect lens.ink_at(Point(x, top - 0.05))
       == if 9600 <= hump.crossing.length <= 10_400 { gold } else { red }
+    expect lens.sign_on(hump) == match hump.crossing.length {
+      0..=9599 if hump.right() > 0.0 => "-"
+      10_401..=20_000 if hump.right() > 0.0 => "+"
+      else => ""
+    }
+  }
+}
+
+// Reads the sign on a hump's face, from its middle and from just above the bar of a minus.
+fn Lens.sign_on(self, hump: Hump) -> Text {
+  match [-0.04, 0.08].map(y => @ink_at(Point(hump.middle(), y)) == paper) {
+    [true, true] => "+"
+    [true, false] => "-"
+    else => ""
   }
 }
 
@@ -156,6 +171,18 @@ test "a slight miss shows too, even on the gold humps that follow it" {
   expect clinks[0].exit == 409 and clinks[1].length <= 10_400 and clinks[1].exit != 0
   look_closely(tab, 1400, 660)
   _ = expect_scene(side_lens(tab, 4.0), act)
+}
+
+test "as a Gala starts, the third hump is red, and tells whether it's too long or too short" {
+  set_time_limit(120s)
+  (number, sign) = each((412, "+"), (77, "-"))
+  tab = open_small(address: "/?ring={number}&show=gala")
+  tab.click("Ride!")
+  look_closely(tab, 1400, 660)
+  lens = side_lens(tab, 4.0)
+  humps = Act(number, show: :gala).road().humps.filter(it => it.number is 0..=2)
+  expect humps.map(it => lens.ink_at(Point(it.left + 0.1, -0.1))) == [gold, gold, red]
+  expect humps.map(it => lens.sign_on(it)) == ["", "", sign]
 }
 
 test "under a tall tower, the close-up shows the front wheel meeting the road" {

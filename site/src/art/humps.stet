@@ -1,6 +1,7 @@
 // The road, as if the ring were cut open along the bicycle's path.
 import ../crossing
 import ../point { Point, mix }
+import ../ring { side }
 import ../road { Hump, Road, level }
 import ./camera { Camera }
 import ./ink { Pen, black, gold, maroon, paper, red, straw }
@@ -12,7 +13,7 @@ pub fn draw(pen: Pen, camera: Camera, road: Road) {
   draw_spokes(pen, camera, road)
   camera.band(pen, camera.bottom, 0.0, black)
   for hump in road.humps {
-    if hump.right() > camera.left and hump.left < camera.right { draw_hump(pen, hump) }
+    if hump.right() > camera.left and hump.left < camera.right { draw_hump(pen, camera, hump) }
   }
 }
 
@@ -28,10 +29,11 @@ fn draw_spokes(pen: Pen, camera: Camera, road: Road) {
 }
 
 // The outline lies inside the hump, so that the wheel is seen to touch just where it does.
-fn draw_hump(pen: Pen, hump: Hump) {
+fn draw_hump(pen: Pen, camera: Camera, hump: Hump) {
+  fits = crossing.fits(hump.crossing.length)
   ink.shape(pen, profile(hump, 0.0), black)
-  ink.shape(pen, profile(hump, 0.03), if crossing.fits(hump.crossing.length) { gold } else { red })
-  if hump.right() <= 0.0 { draw_verdict(pen, hump) }
+  ink.shape(pen, profile(hump, 0.03), if fits { gold } else { red })
+  if hump.right() <= 0.0 { draw_verdict(pen, hump) } else if not fits { draw_sign(pen, camera, hump) }
 }
 
 fn profile(hump: Hump, inset: F64) -> List<Point> {
@@ -43,6 +45,16 @@ fn profile(hump: Hump, inset: F64) -> List<Point> {
   })
 
   top + [Point(right, -depth), Point(left, -depth)]
+}
+
+// A plus marks a hump that's too long, and a minus one that's too short. They hang below the road's
+// surface, where no wheel can hide them, and grow as the camera pulls back.
+fn draw_sign(pen: Pen, camera: Camera, hump: Hump) {
+  reach = min((0.03 * camera.height()).clamp(0.13, 0.26), 0.4 * (hump.right() - hump.left))
+  center = Point(hump.middle(), 0.11 - reach)
+  var bars: List<Point> = [Point(reach, 0.3 * reach)]
+  if hump.crossing.length > side { bars.push(Point(0.3 * reach, reach)) }
+  for half in bars { ink.box(pen, center.minus(half), center.plus(half), paper) }
 }
 
 // Under each dip that the front wheel has passed, this says how its corner came down.
