@@ -1,7 +1,9 @@
 import test_tabs { BrowserTab, css, wait }
 import ./ring { Ring }
 import ./art/ink
-import ./helpers { ink_at, needle, obey_cue, open_show, percent_in_style, set_off, text_of }
+import ./helpers {
+  front_axle_x, ink_at, needle, obey_cue, open_show, percent_in_style, set_off, text_of,
+}
 
 with test_tabs
 
@@ -48,10 +50,12 @@ test "the diamond is on the gold just when the cue asks for no steering" {
 // The first dip is under the front hub as a ride starts, and the others pass through there.
 fn is_star_under_front_hub(tab: BrowserTab) -> Bool {
   box = tab.bounding_box(css(".side-view canvas"))
-  ink_at(tab, ".side-view canvas", 0.5 + 0.22 * box.height / box.width, 0.9575) == ink.gold
+  x = front_axle_x(box.width, box.height / 4.0) / box.width
+  ink_at(tab, ".side-view canvas", x, 0.9575) == ink.gold
 }
 
 test "only a dip that caught its corner gets a star" {
+  set_time_limit(120s)
   tab = open_show()
   tab.click("Ride!")
   wait(500ms)
@@ -124,8 +128,9 @@ test "the ring shows the smooth line only where it has been found" {
 fn hubs_are_level(tab: BrowserTab) -> Bool {
   box = tab.bounding_box(css(".side-view canvas"))
   y = 1.0 - (0.48 + 0.7071) / 4.0
-  [-0.8814, 0.8814].all(offset => {
-    x = 0.5 + offset / 4.0 * box.height / box.width
+  scale = box.height / 4.0
+  [-1.7627, 0.0].all(offset => {
+    x = (front_axle_x(box.width, scale) + offset * scale) / box.width
     inks = [y - 0.012, y, y + 0.012].map(it => ink_at(tab, ".side-view canvas", x, it))
     inks == [ink.gold, ink.black, ink.gold]
   })

@@ -4,7 +4,7 @@ import ./act { Act }
 import ./art/ink { black, gold, maroon, paper, red, straw }
 import ./art/side_view
 import ./band { Speaker }
-import ./helpers { Silence, fall_off, open_show, ride_and_pause, set_off }
+import ./helpers { Silence, fall_off, front_axle_x, open_show, ride_and_pause, set_off }
 import ./point { Point, mix }
 import ./ride { Steer }
 import ./road { Hump, Road, Wheel, level, wheelbase }
@@ -38,11 +38,11 @@ fn look_closely(tab: BrowserTab, width: Int, height: Int) {
   wait(200ms)
 }
 
-// The side view is centered between the wheels, and starts 0.48 below the dips.
+// The side view starts 0.48 below the dips.
 fn side_lens(tab: BrowserTab, sides_high: F64) -> Lens {
   box = tab.bounding_box(css(".side-view canvas"))
   scale = box.height / sides_high
-  origin = Point((box.width + wheelbase * scale) / 2.0, box.height - 0.48 * scale)
+  origin = Point(front_axle_x(box.width, scale), box.height - 0.48 * scale)
   (left, right) = (-origin.x / scale, (box.width - origin.x) / scale)
   Lens { tab, canvas: ".side-view canvas", origin, scale, left, right }
 }

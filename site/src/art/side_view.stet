@@ -2,7 +2,7 @@
 import ../act { Act }
 import ../figure { Figure }
 import ../point { Point, mix }
-import ../road { wheelbase }
+import ../road { matching_width, wheelbase }
 import ./camera { Camera, aspect_of }
 import ./humps
 import ./ink { Pen, black, gold, paper }
@@ -14,10 +14,16 @@ const middle = -wheelbase / 2.0
 const bottom = -0.48
 const narrowest = 4.4
 
+// A rider sees the hump under the front wheel, and two whole matching humps beyond it.
+const road_ahead = 3.1 * matching_width
+const road_behind = wheelbase + 0.85
+
 // The camera pulls back as the tower grows, but only so far. Once the wheels start to look small,
 // a close-up of the front one slides in.
 const tallest = 9.0
-const close_up_from = 5.8
+
+// A picture that's narrower than this has small wheels, and so a close-up, from the start.
+const narrow_aspect = 0.76
 
 pub fn draw(pen: Pen, act: Act) {
   (camera, close_up) = frame(act, aspect_of(pen))
@@ -28,18 +34,19 @@ pub fn draw(pen: Pen, act: Act) {
 
 // Gives what the picture shows, and the part of that which the close-up covers.
 fn frame(act: Act, aspect: F64) -> (Camera, Camera?) {
-  for_tower = max(min(4.0 + 0.8 * act.tower_height(), tallest), narrowest / aspect)
-  height = match act.tumble() {
-    some(tumble) => mix(for_tower, frame_everyone(act.figures(), aspect).height(), tumble.share)
-    none => for_tower
-  }
+  stories = act.tower_height()
+  slid_in = if aspect < narrow_aspect { 1.0 } else { (1.6 * (stories - 2.25)).clamp(0.0, 1.0) }
 
-  camera = Camera(middle, bottom, height, aspect)
+  // A narrow picture gives up the road behind for the road ahead, until the close-up needs that
+  // room.
+  least_width = road_ahead + mix(road_behind, wheelbase + road_ahead, slid_in)
+  height = max(min(4.0 + 0.8 * stories, tallest), least_width / aspect)
+  center = max(middle, road_ahead - height * aspect / 2.0)
 
-  // A narrow picture has small wheels from the start, so its close-up doesn't slide in.
-  is_narrow = narrowest / aspect > close_up_from
-  slid_in = if is_narrow { 1.0 } else { (2.0 * (for_tower - close_up_from)).clamp(0.0, 1.0) }
-  arrival = slid_in - (act.tumble()?.share else 0.0)
+  fallen = act.tumble()?.share else 0.0
+  last_height = if fallen > 0.0 { frame_everyone(act.figures(), aspect).height() } else { height }
+  camera = Camera(mix(center, middle, fallen), bottom, mix(height, last_height, fallen), aspect)
+  arrival = slid_in - fallen
   (camera, if arrival > 0.0 { close_up_area(camera, arrival) } else { none })
 }
 

@@ -10,14 +10,27 @@ fn with_tower(acrobats: Int) -> Act {
 }
 
 test "wherever the wheels are small, the whole close-up is in the picture, and clear of them" {
-  act = with_tower(each(0..=12))
+  acrobats = each(0..=12)
+  act = with_tower(acrobats)
   for percent in 60..=300 {
     (camera, close_up) = frame(act, F64(percent) / 100.0)
     expect camera.left < -wheelbase - 0.71 and camera.right > 0.71 and camera.bottom < 0.0
-    expect (close_up is none) == (camera.height() <= 5.8)
+    expect (close_up is none) == (acrobats < 3 and percent >= 76)
     area = close_up else continue
     expect camera.left < area.left and area.top < camera.top
     expect area.bottom > 1.8
+  }
+}
+
+test "a picture of any shape shows two whole matching humps beyond the front axle, all the time" {
+  var act = with_tower(each(0, 2, 3, 10))
+  for _ in 0..40 {
+    act.advance(16.0, :understudy)
+    next = act.road().humps.first_where(it => it.left > 0.0) else panic("there's no road ahead")
+    for tenths in 3..=47 {
+      (camera, _) = frame(act, F64(tenths) / 10.0)
+      expect camera.right > next.left + 2.0 * 0.8814
+    }
   }
 }
 
