@@ -14,6 +14,7 @@ pub data Figure {
   is_alarmed: Bool = false,
 }
 
+pub const head = Point(0.0, 0.64)
 const shoulder = Point(0.15, 0.39)
 const hip = Point(0.08, 0.0)
 const standing_foot = Point(0.27, -0.54)
@@ -22,6 +23,9 @@ const standing_foot = Point(0.27, -0.54)
 fn size_at(story: Int) -> F64 { 0.72 + 0.28 * F64(0.7).powi(story) }
 
 pub fn Figure.size(self) -> F64 { size_at(@story) }
+
+// The middle of the face.
+pub fn Figure.face(self) -> Point { @hips.plus(head.times(@size()).turned(@lean)) }
 
 // Where the next acrobat stands.
 pub fn Figure.perch(self) -> Point { @hips.plus(Point(0.0, 0.5 * @size()).turned(@lean)) }

@@ -196,7 +196,7 @@ test "under a tall tower, the close-up shows the front wheel meeting the road" {
 
   expect act.ride.acrobats() == 3 and act.ride.wobble > 0
   look_closely(tab, 1280, 800)
-  expect expect_scene(side_lens(tab, 6.4), act) > 0.05
+  expect expect_scene(side_lens(tab, 6.7), act) > 0.05
 
   (lens, road) = (close_up_lens(tab), act.road())
   expect_humps(lens, road)

@@ -8,7 +8,7 @@ import ./ride { Ride }
 import ./ring { side }
 
 // This is enough to fill the widest monitor, even when the camera pulls back for a tall tumble.
-pub const humps_in_sight = 64
+pub const humps_in_sight = 80
 
 // A matching hump is an upturned catenary that is 1 long, and meets its neighbors at right angles.
 pub const matching_width = F64(1).asinh()

@@ -15,6 +15,13 @@ pub fn Camera.width(self) -> F64 { @right - @left }
 
 pub fn Camera.height(self) -> F64 { @top - @bottom }
 
+// Pans no further than it takes to see a spot, with a margin all round it.
+pub fn Camera.following(self, spot: Point, margin: F64) -> Camera {
+  across = spot.x - spot.x.clamp(@left + margin, @right - margin)
+  up = spot.y - spot.y.clamp(@bottom + margin, @top - margin)
+  Camera { left: @left + across, right: @right + across, bottom: @bottom + up, top: @top + up }
+}
+
 pub fn aspect_of(pen: Pen) -> F64 { F64(pen.canvas.width) / F64(pen.canvas.height) }
 
 // Makes what the camera sees fill the pen's canvas.

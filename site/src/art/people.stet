@@ -1,5 +1,5 @@
 // The performers' bodies and costumes.
-import ../figure { Figure, Limb }
+import ../figure { Figure, Limb, head }
 import ../point { Point }
 import ../troupe { Performer, Suit }
 import ./heads
@@ -36,7 +36,7 @@ fn draw_figure(pen: Pen, figure: Figure) {
   }
 
   draw_torso(pen, performer)
-  ink.placed(pen, Point(0.0, 0.64), 0.0, 1.0, () => {
+  ink.placed(pen, head, 0.0, 1.0, () => {
     heads.draw(pen, performer.head, figure.is_alarmed)
   })
 }

@@ -23,16 +23,36 @@ fn wedge(from: F64, to: F64, inner: Int, outer: Int) -> List<Point> {
   angles.map(it => on_floor(it, outer)) + angles.reversed().map(it => on_floor(it, inner))
 }
 
-pub fn draw(pen: Pen, act: Act) {
-  aspect = aspect_of(pen)
-  camera = Camera(0.0, -5.8, max(12.5, 14.6 / aspect), aspect)
-  camera.aim(pen)
+// What the picture shows, and where in it the act stands, at what size.
+data Staging { camera: Camera, spot: Point, angle: F64, size: F64 }
 
+fn Staging.new(act: Act, aspect: F64) -> Staging {
+  var camera = Camera(0.0, -5.8, max(12.5, 14.6 / aspect), aspect)
   dips = act.ride.ring.dip_angles(act.ride.humps)
   hump = act.ride.humps % humps_per_lap
   angle = mix(dips[hump], dips[hump + 1], act.ride.share_of_hump())
   spot = on_floor(angle, act.ride.radius)
 
+  // A tall tower is shrunk, so that it still fits when it's on the far side.
+  size = min(1.0, (camera.top - 4.2) / (3.0 + 0.8 * act.tower_height()))
+
+  // Near the rail a head can still reach the edge, so the camera follows everyone who has landed.
+  saddle_x = act.bicycle().place(saddle).x
+  for figure in act.figures().filter(it => F64(it.story) <= act.tower_height()) {
+    face = Point(facing(angle) * (figure.face().x - saddle_x), figure.face().y)
+    camera = camera.following(spot.plus(face.times(size)), 0.4 * size)
+  }
+
+  Staging { camera, spot, angle, size }
+}
+
+// This is 1 where the bicycle goes to the right, and -1 where it goes to the left.
+fn facing(angle: F64) -> F64 { F64(1).copysign(angle.cos()) }
+
+pub fn draw(pen: Pen, act: Act) {
+  Staging { camera, spot, angle, size } = Staging(act, aspect_of(pen))
+  dips = act.ride.ring.dip_angles(act.ride.humps)
+  camera.aim(pen)
   camera.band(pen, camera.bottom, camera.top, maroon)
   ink.sunburst(pen, Point(0.0, camera.top + 3.0), 2.0 * camera.height() + camera.width(), red)
   lamp = Point(spot.x * 0.8, camera.top + 9.0)
@@ -40,9 +60,6 @@ pub fn draw(pen: Pen, act: Act) {
   draw_rail(pen)
   draw_floor(pen, dips)
   draw_marks(pen, act, dips)
-
-  // A tall tower is shrunk, so that it still fits when it's on the far side.
-  size = min(1.0, (camera.top - 4.2) / (3.0 + 0.8 * act.tower_height()))
   draw_act(pen, act, spot, angle, size)
 }
 
@@ -84,8 +101,7 @@ fn draw_marks(pen: Pen, act: Act, dips: [F64]) {
 // The bicycle turns with the ring, though never quite edge on. Its passengers face the house.
 fn draw_act(pen: Pen, act: Act, spot: Point, angle: F64, size: F64) {
   bicycle = act.bicycle()
-  facing = F64(1).copysign(angle.cos())
-  heading = Point(facing * max(angle.cos().abs(), 0.3), foreshortening * angle.sin())
+  heading = Point(facing(angle) * max(angle.cos().abs(), 0.3), foreshortening * angle.sin())
   saddle_x = bicycle.place(saddle).x
   ink.placed(pen, spot, 0.0, size, () => {
     pen.transform(heading.x, heading.y, 0, 1, -saddle_x * heading.x, -saddle_x * heading.y)
@@ -93,7 +109,7 @@ fn draw_act(pen: Pen, act: Act, spot: Point, angle: F64, size: F64) {
   })
 
   ink.placed(pen, spot, 0.0, size, () => {
-    pen.transform(facing, 0, 0, 1, -saddle_x * facing, 0)
+    pen.transform(facing(angle), 0, 0, 1, -saddle_x * facing(angle), 0)
     people.draw(pen, act.figures())
   })
 }

@@ -18,9 +18,9 @@ const narrowest = 4.4
 const road_ahead = 3.1 * matching_width
 const road_behind = wheelbase + 0.85
 
-// The camera pulls back as the tower grows, but only so far. Once the wheels start to look small,
-// a close-up of the front one slides in.
-const tallest = 9.0
+// The camera pulls back as the tower grows, for this many acrobats. Once the wheels start to look
+// small, a close-up of the front one slides in.
+const most_stories = 10.0
 
 // A picture that's narrower than this has small wheels, and so a close-up, from the start.
 const narrow_aspect = 0.76
@@ -28,8 +28,7 @@ const narrow_aspect = 0.76
 pub fn draw(pen: Pen, act: Act) {
   (camera, close_up) = frame(act, aspect_of(pen))
   camera.aim(pen)
-  draw_scene(pen, camera, act)
-  if close_up is some(area) { draw_close_up(pen, area, act) }
+  draw_scene(pen, camera, act, close_up: close_up)
 }
 
 // Gives what the picture shows, and the part of that which the close-up covers.
@@ -37,10 +36,10 @@ fn frame(act: Act, aspect: F64) -> (Camera, Camera?) {
   stories = act.tower_height()
   slid_in = if aspect < narrow_aspect { 1.0 } else { (1.6 * (stories - 2.25)).clamp(0.0, 1.0) }
 
-  // A narrow picture gives up the road behind for the road ahead, until the close-up needs that
-  // room.
-  least_width = road_ahead + mix(road_behind, wheelbase + road_ahead, slid_in)
-  height = max(min(4.0 + 0.8 * stories, tallest), least_width / aspect)
+  // A narrow picture gives up the road behind for the road ahead, until a swaying tower or the
+  // close-up needs that room.
+  least_width = road_ahead + mix(road_behind + 0.25 * stories, wheelbase + road_ahead, slid_in)
+  height = max(4.0 + 0.9 * min(stories, most_stories), least_width / aspect)
   center = max(middle, road_ahead - height * aspect / 2.0)
 
   fallen = act.tumble()?.share else 0.0
@@ -83,12 +82,15 @@ pub fn frame_everyone(figures: [Figure], aspect: F64) -> Camera {
   Camera(middle, bottom, height, aspect)
 }
 
-pub fn draw_scene(pen: Pen, camera: Camera, act: Act) {
+pub fn draw_scene(pen: Pen, camera: Camera, act: Act, close_up: Camera? = none) {
   road = act.road()
   tent.draw(pen, camera, act.seconds() * 0.4)
   humps.draw(pen, camera, road)
   humps.draw_axle_path(pen, camera, road)
   machine.draw(pen, act.bicycle())
+
+  // A tower that sways as far as the close-up passes in front of it.
+  if close_up is some(area) { draw_close_up(pen, area, act) }
   people.draw(pen, act.figures())
   tent.draw_valance(pen, camera)
 }

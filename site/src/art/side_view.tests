@@ -1,3 +1,5 @@
+import ../helpers { TowerHumps, check_tower_frames }
+import ../playbill { Show }
 import ../ride { Steer }
 import ../ring { RingNumber }
 
@@ -34,10 +36,40 @@ test "a picture of any shape shows two whole matching humps beyond the front axl
   }
 }
 
-test "the side view has room for six acrobats" {
-  act = with_tower(each(0..=6))
+test "the side view has room for ten acrobats" {
+  act = with_tower(each(0..=10))
   (camera, _) = frame(act, each(0.7, 1.6, 3.0))
   for figure in act.figures() { expect figure.perch().y + 0.5 < camera.top }
+}
+
+// A face has a radius of 0.175, and the valance hangs down by at most 4.4% of the picture.
+fn expect_top_head(act: Act) {
+  top = act.figures()[act.ride.acrobats()]
+  (face, radius) = (top.face(), 0.175 * top.size())
+  for aspect in [0.3, 0.76, 1.3, 4.7] {
+    (camera, _) = frame(act, aspect)
+    expect camera.left + radius < face.x < camera.right - radius
+    expect face.y + radius < camera.top - 0.044 * camera.height()
+  }
+}
+
+test "up to ten acrobats, the top one's head stays in the side view, however they're thrown" (
+  number: RingNumber,
+  show: Show,
+  smooth_humps: TowerHumps,
+  swerves: [Steer; 3],
+) {
+  set_time_limit(120s)
+  check_tower_frames(Act(number, show: show), smooth_humps, swerves, expect_top_head)
+}
+
+test "it does so for each size of tower, on the worst humps of both kinds" {
+  (acrobats, hump, way) = (each(0..=10), each(2, 12, 22, 28), each(Steer.inward, Steer.outward))
+  check_tower_frames(Act(412), 32 * acrobats + hump, [way], expect_top_head)
+}
+
+test "it does so where two acrobats sway far back in a narrow picture" {
+  check_tower_frames(Act(2040, show: :gala), 65, [:straight, :inward, :straight], expect_top_head)
 }
 
 test "the road reaches the edge of a very wide screen, for a rider who is making for the curb" {
@@ -76,4 +108,5 @@ test "the road fills the picture from a stray to the end of its tumble, under up
 test "it does so where the camera pulls far back in the middle of a tall tumble" {
   expect_full_road(1, 704, :outward)
   expect_full_road(4, 821, :inward)
+  expect_full_road(5596, 927, :inward)
 }
