@@ -103,6 +103,30 @@ h1 {
 .choices { display: flex; gap: 10px }
 .choices button { flex: 1 }
 
+/* The first screen has a row more, for the choice of show. */
+main:has(.tickets) {
+  grid-template-areas: "billing billing" "tickets ring" "side ring" "bars score";
+  grid-template-rows: auto auto minmax(0, 1fr) auto;
+}
+
+.tickets { display: flex; grid-area: tickets; gap: inherit; font-size: clamp(min(13px, 4vw), 1.3vw, 22px) }
+
+.tickets button {
+  flex: 1;
+  flex-direction: column;
+  justify-content: start;
+  gap: 1px;
+  min-width: 0;
+  padding: 0.3em 2px;
+  font-size: inherit;
+  line-height: 1.15;
+  white-space: normal;
+}
+
+.tickets button:last-child { flex: 1.4 }
+.tickets small { color: inherit; font-size: max(0.8em, 10px); font-weight: normal; line-height: inherit; text-transform: none }
+.tickets button[aria-pressed="true"] { background: var(--black); color: var(--gold) }
+
 .handlebars { display: flex; grid-area: bars; gap: 10px; user-select: none; -webkit-user-select: none }
 .lever { flex: none; flex-direction: column; gap: 0; width: clamp(min(72px, 20vw), 9vw, 130px); touch-action: none }
 .lever svg { width: 44px; height: 44px; fill: currentColor }
@@ -225,13 +249,18 @@ h1 {
     border-width: 4px;
   }
 
+  main:has(.tickets) {
+    grid-template-areas: "billing billing" "side side" "tickets tickets" "ring score" "bars bars";
+    grid-template-rows: auto minmax(0, 1fr) auto minmax(24dvh, auto) auto;
+  }
+
   /* Two lines are kept for every headline, so that the stage doesn't jump. */
   h1 { display: grid; align-content: center; height: 2.2em; font-size: min(6.4vw, 4vh) }
   .herald { letter-spacing: 0.04em }
   .scoreboard dl { display: grid; grid-template-columns: 1fr 1fr; gap: 12px 4px }
 
   .placard {
-    grid-area: 3 / 1 / 4 / 3;
+    grid-area: ring / ring / score / score;
     align-content: center;
     align-self: end;
     gap: 4px;
@@ -248,6 +277,17 @@ h1 {
   .box-office { width: min(100vw - 32px, 480px) }
 }
 
+/* In a low window, the choice of show takes its room from the flourishes. */
+@media (height <= 700px) {
+  main:has(.tickets) :is(.herald, .boast, .placard h2) { display: none }
+}
+
+@media (height <= 600px) and (width < 700px) {
+  main:has(.tickets) h1 { height: auto; font-size: min(3.7vw, 7vh) }
+  .tickets + .placard { padding-block: 4px; font-size: 11px; line-height: 1.25 }
+  .tickets + .placard button { margin-top: 2px; padding-block: 0.25em }
+}
+
 /* A phone on its side has no height to spare. */
 @media (height <= 520px) {
   main { gap: 4px; padding: 8px; border-width: 3px }
@@ -256,6 +296,7 @@ h1 {
   .gauge { gap: 6px }
   .scoreboard { padding-block: 0 }
   .placard { align-content: center; gap: 4px; min-height: 100%; padding: 6px 8px; font-size: 12px }
+  .tickets { font-size: min(12px, 4vw) }
   .box-office { width: 340px }
 }
 
@@ -269,8 +310,13 @@ h1 {
       "bars bars" auto / minmax(0, 1fr) max(132px, 42vw);
   }
 
+  main:has(.tickets) {
+    grid-template-areas: "billing billing" "tickets tickets" "side ring" "side score" "bars bars";
+    grid-template-rows: auto auto minmax(0, 1fr) auto auto;
+  }
+
   .placard {
-    grid-area: 2 / 1 / 4 / 3;
+    grid-area: side / side / side / ring;
     align-content: center;
     justify-self: end;
     width: min(300px, 100%);

@@ -7,6 +7,7 @@ import ./finale { Finale }
 import ./handlebars { Handlebars }
 import ./pictures { Picture }
 import ./show
+import ./tickets { Tickets }
 import ./toolbar { Toolbar }
 
 with Speaker = WebAudio {}
@@ -46,14 +47,21 @@ view Page() {
 }
 
 view Welcome() {
+  live goal = if show.chosen == :gala {
+    "turn the next hump gold"
+  } else {
+    "keep the diamond on the gold"
+  }
+
+  <Tickets/>
   <section class="placard">
     <h2>"Ladies and gentlemen!"</h2>
     <p>
       "A square wheel glides when each hump is just as long as its side. "
-      "Ours are short near the middle, and long at the rail."
+      "Ours are too short (−) near the middle, and too long (+) at the rail."
     </p>
     <p>
-      <strong>"Swing in and out with ← and →, and keep the diamond on the gold. "</strong>
+      <strong>"Swing in and out with ← and →, and {@goal}. "</strong>
       "Every lap earns an acrobat."
     </p>
     <div class="choices">

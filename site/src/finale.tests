@@ -117,8 +117,8 @@ fn bad_windows(tab: BrowserTab, parts: Str, picture: Str) -> List<(Int, Int)> {
 
 test "every part of the show has room of its own, in a window of any shape" {
   set_time_limit(4m)
-  tab = open_show()
-  welcome = bad_windows(tab, ".placard > *, .lever", ".side-view")
+  tab = open_show(address: each("/?ring=1", "/?ring=8888&show=gala"))
+  welcome = bad_windows(tab, ".tickets button, .placard > *, .lever", ".side-view")
 
   // This brings up the longest cue.
   set_off(tab)
@@ -132,7 +132,7 @@ test "every part of the show has room of its own, in a window of any shape" {
   fall_off(tab)
   poster = bad_windows(tab, "#poster, .box-office > *", "#poster")
   tab.press("escape")
-  encore = bad_windows(tab, ".placard > *, .lever", ".side-view")
+  encore = bad_windows(tab, ".tickets button, .placard > *, .lever", ".side-view")
   expect [welcome, ride, poster, encore] == [[], [], [], []]
 }
 

@@ -109,7 +109,12 @@ pub type TowerHumps = Int where 0 <= it < 11 * 32
 
 // Rides the line for a while, then holds each swerve for a second, and the last until the ride has
 // frozen. Each frame is checked, unless its top acrobat is past the tenth or still leaping in.
-pub fn check_tower_frames(take act: Act, smooth_humps: TowerHumps, swerves: [Steer], check: fn(Act)) {
+pub fn check_tower_frames(
+  take act: Act,
+  smooth_humps: TowerHumps,
+  swerves: [Steer],
+  check: fn(Act),
+) {
   while act.ride.humps < smooth_humps and not act.ride.is_over() { act.advance(100.0, :understudy) }
 
   var frame = 0

@@ -2,6 +2,7 @@
 import ./act { Act }
 import ./band { Speaker }
 import ./controls { Grip }
+import ./playbill { Show }
 import ./records
 import ./ride { Steer }
 import ./ring { RingNumber }
@@ -35,6 +36,9 @@ task keep_address {
 
   venue.announce(@ring_number, @chosen)
 }
+
+// The understudy gives a taste of the show that's chosen.
+pub fn choose(show: Show) { @act = Act(@ring_number, show: show) }
 
 pub fn start(number: RingNumber) {
   Speaker.wake()

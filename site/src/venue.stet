@@ -21,5 +21,7 @@ pub fn other_than(number: RingNumber) -> RingNumber {
 }
 
 pub fn announce(number: RingNumber, show: Show) {
-  router.replace(if show == :evening { "?ring={number}" } else { "?ring={number}&show={show.name}" })
+  router.replace(
+    if show == :evening { "?ring={number}" } else { "?ring={number}&show={show.name}" }
+  )
 }

@@ -33,7 +33,11 @@ fn draw_hump(pen: Pen, camera: Camera, hump: Hump) {
   fits = crossing.fits(hump.crossing.length)
   ink.shape(pen, profile(hump, 0.0), black)
   ink.shape(pen, profile(hump, 0.03), if fits { gold } else { red })
-  if hump.right() <= 0.0 { draw_verdict(pen, hump) } else if not fits { draw_sign(pen, camera, hump) }
+  if hump.right() <= 0.0 {
+    draw_verdict(pen, hump)
+  } else if not fits {
+    draw_sign(pen, camera, hump)
+  }
 }
 
 fn profile(hump: Hump, inset: F64) -> List<Point> {

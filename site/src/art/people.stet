@@ -36,9 +36,7 @@ fn draw_figure(pen: Pen, figure: Figure) {
   }
 
   draw_torso(pen, performer)
-  ink.placed(pen, head, 0.0, 1.0, () => {
-    heads.draw(pen, performer.head, figure.is_alarmed)
-  })
+  ink.placed(pen, head, 0.0, 1.0, () => { heads.draw(pen, performer.head, figure.is_alarmed) })
 }
 
 fn draw_leg(pen: Pen, leg: Limb, skin: Str, shorts: Str) {
