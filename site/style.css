@@ -273,7 +273,7 @@ main:has(.tickets) {
   .legend { font-size: 9px }
 
   .finale { flex-direction: column; gap: 10px; padding-block: 8px }
-  .finale canvas { width: min((100dvh - 260px) / 1.4, 100vw - 32px) }
+  .finale canvas { width: min((100dvh - 310px) / 1.4, 100vw - 32px) }
   .box-office { width: min(100vw - 32px, 480px) }
 }
 
@@ -335,7 +335,7 @@ main:has(.tickets) {
 
 @media (orientation: portrait), (height <= 520px) {
   .box-office { grid-template-columns: repeat(auto-fit, minmax(max(100px, 40%), 1fr)); gap: min(8px, 1.2vh) }
-  .box-office > :not(button) { grid-column: 1 / -1 }
+  .box-office > :not(button), .box-office > .primary { grid-column: 1 / -1 }
   .finale h2 { font-size: min(20px, 5vw) }
-  .finale .box-office button { min-height: 42px; padding: 2px 6px; font-size: 12px; white-space: normal }
+  .finale .box-office button { min-height: min(42px, 10dvh); padding: 2px 6px; font-size: 12px; white-space: normal }
 }

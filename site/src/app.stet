@@ -78,5 +78,6 @@ view Intermission() {
     <h2>"Intermission"</h2>
     <p>"Nobody move."</p>
     <button class="primary" autofocus on.click={show.resume()}>"On with the show"</button>
+    <button on.click={show.leave_ring()}>"Change show"</button>
   </section>
 }

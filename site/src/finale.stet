@@ -55,6 +55,7 @@ pub view Finale() {
         "Ride again"
       </button>
       <button on.click={show.start(venue.other_than(show.ring_number))}>"Try a new ring"</button>
+      <button on.click={show.leave_ring()}>"Change show"</button>
       <button on.click={@notice = await save_poster()}>"Save poster"</button>
       <button on.click={@notice = await copy_link()}>"Copy link to this ring"</button>
       <p role="status">

@@ -127,13 +127,14 @@ test "every part of the show has room of its own, in a window of any shape" {
   tab.key_up("left")
   tab.press("p")
   ride = bad_windows(tab, ".billing, .picture, .lever, .gauge, .scoreboard", ".side-view")
+  pause = bad_windows(tab, ".placard > *, .lever", ".side-view")
 
   tab.press("p")
   fall_off(tab)
   poster = bad_windows(tab, "#poster, .box-office > *", "#poster")
   tab.press("escape")
   encore = bad_windows(tab, ".tickets button, .placard > *, .lever", ".side-view")
-  expect [welcome, ride, poster, encore] == [[], [], [], []]
+  expect [welcome, ride, pause, poster, encore] == [[], [], [], [], []]
 }
 
 test "a poster that was closed by Escape can still be seen" {
@@ -193,4 +194,15 @@ test "holding Enter on See poster doesn't go on to press Ride again" {
   expect tab.is_visible(css("#poster"))
   tab.press("enter")
   expect text_of(tab, ".cue") == "Ready…"
+}
+
+test "holding Enter on Change show doesn't go on to ride, which would lose the poster" {
+  tab = open_show()
+  set_off(tab)
+  fall_off(tab)
+  tab.focus("Change show")
+  tab.key_down("enter")
+  tab.key_repeat("enter")
+  tab.key_up("enter")
+  expect tab.is_visible("See poster")
 }

@@ -19,7 +19,7 @@ pub var phase = Phase.waiting
 pub var act = Act(venue.requested_ring(), show: venue.requested_show())
 var has_raised_record = false
 
-// The act whose poster was last closed. It's kept in case that was a slip.
+// The act whose poster was last closed. It's kept until the next ride, in case that was a slip.
 var retired_act: Act? = none
 
 pub live chosen = @act.ride.show
@@ -43,6 +43,7 @@ pub fn choose(show: Show) { @act = Act(@ring_number, show: show) }
 pub fn start(number: RingNumber) {
   Speaker.wake()
   @act = Act(number, show: @chosen)
+  @retired_act = none
   @has_raised_record = false
   @phase = :poised
 }
@@ -53,8 +54,9 @@ pub fn steer(grip: Grip, way: Steer) {
   controls.hold(grip, way)
 }
 
+// A ride that's left at the intermission has no poster.
 pub fn leave_ring() {
-  @retired_act = @act
+  if @phase == :frozen { @retired_act = @act }
   @act = Act(@ring_number, show: @chosen)
   @phase = :waiting
 }
