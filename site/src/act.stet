@@ -3,7 +3,7 @@ import ./bicycle { Bicycle }
 import ./crossing { Crossing, perfect }
 import ./figure { Figure }
 import ./playbill { Show }
-import ./ride { Ride, Steer, breaking_point, ticks_per_second }
+import ./ride { Ride, Steer, after_tick, breaking_point, ticks_per_second }
 import ./ring { Radius, Ring, RingNumber, humps_per_lap, side }
 import ./road { Road, humps_in_sight }
 import ./steering
@@ -31,6 +31,8 @@ pub type Act {
   ending_ms: F64 = 0.0,
 }
   claim @marks.size == humps_per_lap and @behind.size == humps_in_sight
+  // Only a Gala's humps are relaid, and they are for each of its ten laps.
+  claim @ride.ring.line_count() == if @ride.show == :gala { 10 } else { 1 }
   claim 0 <= @sway <= breaking_point
   // The tower sways no more than the bar shows, but for a moment after a dip has calmed it. That's
   // over before the wheel has rolled a quarter of a side.
@@ -82,12 +84,6 @@ pub fn Act.advance(edit self, ms: F64, rider: Rider) {
     @spare_ms -= tick_ms
     @tick(rider)
   }
-}
-
-spec fn after_tick(ride: Ride, steer: Steer) -> Ride {
-  var later = ride
-  later.tick(steer)
-  later
 }
 
 fn Act.tick(edit self, rider: Rider) {

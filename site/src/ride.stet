@@ -231,3 +231,16 @@ pub proof fn each_acrobat_magnifies_a_jolt(miss: Miss, acrobats: u32) {
 pub proof fn speeds_up_for_eight_laps(earlier: Ride, later: Ride) {
   claim (earlier.speed() < later.speed()) == (earlier.acrobats() < min(later.acrobats(), 8))
 }
+
+pub spec fn after_tick(ride: Ride, steer: Steer) -> Ride {
+  var later = ride
+  later.tick(steer)
+  later
+}
+
+// Tick for tick, a Matinée is an Evening. Only the clock tells them apart.
+pub proof fn a_matinee_ticks_like_an_evening(ride: Ride, steer: Steer) {
+  spec matinee = after_tick(Ride { ..ride, show: :matinee }, steer)
+  spec evening = after_tick(Ride { ..ride, show: :evening }, steer)
+  claim Ride { ..matinee, show: :evening } == evening
+}

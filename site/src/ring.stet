@@ -64,7 +64,7 @@ fn Line.misfits_along(self, ridden: Line) -> Int {
 
 // The line for the lap after this one. Wavy lines are drawn until one is new enough.
 fn Line.relaid(self, edit rng: random.Rng) -> Line {
-  claim result.radii[0] == @radii[0]
+  claim result.radii[0] == @radii[0] and result.misfits_along(self) >= 8
 
   first = @radii[0]
   loop {
@@ -85,6 +85,11 @@ pub type Ring { pub readonly number: RingNumber, lines: List<Line> }
 
 // The ring's number seeds all of its lines, and the first is the same however many there are.
 pub fn Ring.new(number: RingNumber, line_count: Int = 1) -> Ring {
+  claim result.number == number and result.line_count() == max(line_count, 1)
+  claim every lap in 1..result.lines.size {
+    result.lines[lap].misfits_along(result.lines[lap - 1]) >= 8
+  }
+
   var rng = random.new(number)
   waves = wavy_line(edit rng)
   var lines: List<Line> = [Line(waves[0], waves)]
@@ -92,6 +97,8 @@ pub fn Ring.new(number: RingNumber, line_count: Int = 1) -> Ring {
 
   Ring { number, lines }
 }
+
+pub spec fn Ring.line_count(self) -> Int { @lines.size }
 
 // Humps are counted from the start of the ride, and go on past the end of a lap.
 fn Ring.line_for(self, hump: Int) -> read Line {
@@ -120,7 +127,7 @@ pub fn Ring.hump_length(self, hump: Int, radius: Radius) -> Length {
 
 // Unless the humps are relaid, the line that was found on one lap is still there on the next.
 pub proof fn every_lap_is_alike(ring: Ring, hump: u32) {
-  claim if ring.lines.size == 1 {
+  claim if ring.line_count() == 1 {
     ring.line_at(Int(hump) + humps_per_lap) == ring.line_at(hump)
   }
 

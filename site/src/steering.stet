@@ -25,7 +25,9 @@ pub fn follow_line(ride: Ride) -> Steer {
 // The wheel is in step on a matching hump, the tower is still, and there is time to steer to the
 // next hump's line, even at top speed.
 spec fn is_on_line(ride: Ride) -> Bool {
-  steps_to_go = (ride.ring.line_at(ride.humps + 1) - ride.radius).abs()
+  // A proof's numbers have no limit, but `line_at` takes an Int.
+  next_hump = min(ride.humps + 1, Int.max_value())
+  steps_to_go = (ride.ring.line_at(next_hump) - ride.radius).abs()
   ride.crossing == perfect and ride.wobble == 0 and steps_to_go * top_speed <= side - ride.progress
 }
 
