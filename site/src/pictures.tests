@@ -4,7 +4,9 @@ import ./act { Act }
 import ./art/ink { black, gold, maroon, paper, red, straw }
 import ./art/side_view
 import ./band { Speaker }
-import ./helpers { Silence, fall_off, front_axle_x, open_show, ride_and_pause, set_off }
+import ./helpers {
+  Silence, fall_off, front_axle_x, open_show, ride_and_pause, ride_by_keys, set_off,
+}
 import ./point { Point, mix }
 import ./ride { Steer }
 import ./road { Hump, Road, Wheel, level, wheelbase }
@@ -235,16 +237,20 @@ fn on_floor(angle: F64, radius: Int) -> Point {
   Point(angle.sin(), -0.72 * angle.cos()).times(F64(radius) / 220.0)
 }
 
+fn ring_lens(tab: BrowserTab) -> Lens {
+  box = tab.bounding_box(css(".ring-view canvas"))
+  scale = box.width / 14.6
+  origin = Point(box.width / 2.0, box.height - 5.8 * scale)
+  Lens { tab, canvas: ".ring-view canvas", origin, scale, left: -7.3, right: 7.3 }
+}
+
 test "the ring shows where the rider is, and a dot for each hump that strayed" {
   set_time_limit(120s)
   astray = each(Steer.inward, Steer.outward)
   tab = open_small()
   act = ride_and_pause(tab, ride => if ride.humps < 4 { astray } else { none })
   look_closely(tab, 1280, 800)
-  box = tab.bounding_box(css(".ring-view canvas"))
-  scale = box.width / 14.6
-  origin = Point(box.width / 2.0, box.height - 5.8 * scale)
-  lens = Lens { tab, canvas: ".ring-view canvas", origin, scale, left: -7.3, right: 7.3 }
+  lens = ring_lens(tab)
 
   dips = act.ride.ring.dip_angles(0)
   for hump in 1..=2 {
@@ -258,4 +264,43 @@ test "the ring shows where the rider is, and a dot for each hump that strayed" {
   hips = floor.plus(Point(0.0, rider.hips.y))
   chest = [Point(0.0, 0.28), Point(-0.11, 0.39)]
   expect chest.map(spot => lens.ink_at(hips.plus(spot.turned(rider.lean)))) == [gold, red]
+}
+
+// Obeys the cue up to this many humps.
+fn ride_to(tab: BrowserTab, edit act: Act, humps: Int) {
+  ride_by_keys(tab, edit act, ride => if ride.humps < humps { steering.cue(ride) } else { none })
+}
+
+test "a Gala's pictures show its tenth lap's layout and whole tower, and its poster all eleven" {
+  set_time_limit(15m)
+  tab = open_small(address: "/?ring=412&show=gala")
+  var act = Act(412, show: :gala)
+  set_off(tab)
+  ride_to(tab, edit act, 298)
+  tab.press("p")
+  look_closely(tab, 1280, 800)
+  expect_troupe(side_lens(tab, 12.1), act)
+
+  // The stars are those of this lap alone, and the wedges are this lap's.
+  (lens, dips) = (ring_lens(tab), act.ride.ring.dip_angles(288))
+  for hump in [0, 2, 4, 20, 25, 30] {
+    expect (lens.ink_at(on_floor(dips[hump], act.ride.ring.line_at(288 + hump))) == gold)
+      == (hump < 10)
+  }
+
+  for hump in 18..31 {
+    inks =
+      [0.2, 0.8].map(share => lens.ink_at(on_floor(mix(dips[hump], dips[hump + 1], share), 1350)))
+    expect inks == [if hump % 2 == 0 { straw } else { paper }; 2]
+  }
+
+  tab.resize(400, 330, pixel_ratio: 1.0)
+  tab.press("p")
+  wait(1s)
+  ride_to(tab, edit act, 320)
+  act.advance(2000.0, :player(:straight))
+  wait(2s)
+  look_closely(tab, 1280, 800)
+  expect tab.is_visible("A triumph!") and act.figures().size == 11
+  expect_troupe(poster_lens(tab, act), act)
 }

@@ -88,10 +88,11 @@ fn draw_floor(pen: Pen, dips: [F64]) {
 
 // Stars mark the smooth line wherever it has been found. Dots mark where the last lap strayed.
 fn draw_marks(pen: Pen, act: Act, dips: [F64]) {
+  lap_start = act.ride.acrobats() * humps_per_lap
   for hump, mark in act.marks {
     if mark.strayed_to is some(radius) { ink.disc(pen, on_floor(dips[hump], radius), 0.12, red) }
     if mark.is_found {
-      center = on_floor(dips[hump], act.ride.ring.line_at(hump))
+      center = on_floor(dips[hump], act.ride.ring.line_at(lap_start + hump))
       ink.shape(pen, ink.star(center, 0.42, waist: 0.5), black)
       ink.shape(pen, ink.star(center, 0.29, waist: 0.5), gold)
     }
