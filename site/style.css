@@ -205,7 +205,7 @@ main:has(.tickets) {
 .venue { font-size: 1.15em; line-height: 1.2; text-align: center }
 #show { color: var(--red) }
 .scoreboard dl { display: flex; justify-content: space-around; gap: 0 8px; margin: 0; text-align: center }
-.scoreboard dt { color: inherit; font: inherit }
+.scoreboard dt { color: inherit; font: inherit; white-space: nowrap }
 .scoreboard dd { margin: 0; color: var(--red); font-size: clamp(20px, 2.2vw, 34px); line-height: 1.1 }
 #record { color: inherit }
 .wobble { display: flex; align-items: center; gap: 8px }
