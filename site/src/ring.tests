@@ -54,3 +54,9 @@ test "a ring always gives the same ten lines, and the tenth stays down" (number:
   expect ring == Ring(number, line_count: 10)
   expect line_on_lap(ring, each(10, 11, 500)) == line_on_lap(ring, 9)
 }
+
+test "the ten lines don't change from one release to the next, so an old link still holds" {
+  ring = Ring(412, line_count: 10)
+  expect List.filled_by(10, lap => ring.line_at(32 * lap + 12))
+    == [1119, 1074, 928, 964, 890, 1060, 1193, 956, 919, 918]
+}
