@@ -107,6 +107,27 @@ test "Evening has the lines that it always had, and rides them as it always did"
   expect (lines, rides) == (589_856_632, 3_448_220_521)
 }
 
+// These were taken from the game as it was when it sped up for only eight laps.
+test "the first nine laps of every show go as they always did, tick for tick" {
+  set_time_limit(120s)
+  (show, fingerprint) =
+    each((Show.matinee, 950_676_237), (Show.evening, 2_315_863_926), (Show.gala, 2_486_469_594))
+  var rides: u32 = 0
+  for number in [1, 77, 412, 9999] {
+    var act = Act(number, show: show)
+    while act.ride.humps < 9 * 32 {
+      is_astray = act.ride.humps % 40 == 7
+      act.advance(4.0, :player(if is_astray { :outward } else { steering.cue(act.ride) }))
+      now = act.ride
+      expect not now.has_fallen()
+      rides = digest(rides, [now.radius, now.humps, now.silky_humps, now.progress, now.wobble])
+      rides = digest(rides, [act.sway])
+    }
+  }
+
+  expect rides == fingerprint
+}
+
 // Rides until it's done, and gives the seconds that took on the clock.
 fn time_until(edit act: Act, rider: Rider, is_done: fn(Ride) -> Bool) -> Text {
   var ms = 0.0
