@@ -10,8 +10,6 @@ import ./steering
 import ./tower { Sway }
 import ./tumble { Tumble }
 
-const sway_change_per_tick = 150
-
 // The understudy knows the ring by heart, and rides while the player is away.
 pub type Rider = understudy | player(Steer)
 
@@ -86,6 +84,9 @@ pub fn Act.advance(edit self, ms: F64, rider: Rider) {
   }
 }
 
+// How far the sway can change in a tick. On the quickest laps it has to keep pace with the wheel.
+fn sway_rate(ride: Ride) -> Int { max(150, ride.speed()) }
+
 fn Act.tick(edit self, rider: Rider) {
   spec steered = match rider {
     :understudy => steering.follow_line(old @ride)
@@ -100,7 +101,7 @@ fn Act.tick(edit self, rider: Rider) {
 
   // The sway closes on the wobble, from below or from above, and never overshoots.
   claim min(old @sway, @ride.wobble) <= @sway <= max(old @sway, @ride.wobble)
-  claim @sway == @ride.wobble or (@sway - old @sway).abs() == sway_change_per_tick
+  claim @sway == @ride.wobble or (@sway - old @sway).abs() == sway_rate(@ride)
 
   // The road behind is the one that was ridden.
   claim @behind == if is_new_hump { old @behind[1..] + [old @ride.crossing] } else { old @behind }
@@ -122,7 +123,7 @@ fn Act.tick(edit self, rider: Rider) {
   }
 
   @ticks += 1
-  @sway += (@ride.wobble - @sway).clamp(-sway_change_per_tick, sway_change_per_tick)
+  @sway += (@ride.wobble - @sway).clamp(-sway_rate(@ride), sway_rate(@ride))
   if @ride.humps > humps { @remember(under_wheel) }
 }
 

@@ -83,28 +83,16 @@ fn digest(so_far: u32, numbers: [Int]) -> u32 {
   hash
 }
 
-// Both numbers were taken from the game as it was when Evening was its only show.
-test "Evening has the lines that it always had, and rides them as it always did" {
+// This was taken from the game as it was when Evening was its only show.
+test "Evening has the lines that it always had" {
   set_time_limit(120s)
-  var lines: u32 = 0, rides: u32 = 0
+  var lines: u32 = 0
   for number in 1..=ring.ring_count {
     laid = Act(number).ride.ring
     lines = digest(lines, List.filled_by(64, hump => Int(laid.line_at(hump))))
   }
 
-  for number in [1, 77, 412, 9999] {
-    var act = Act(number)
-    while not act.ride.has_fallen() {
-      is_astray = act.ride.humps % 40 == 7 or act.ride.humps > 350
-      act.advance(100.0, :player(if is_astray { :outward } else { steering.cue(act.ride) }))
-      now = act.ride
-      rides = digest(rides, [now.radius, now.humps, now.silky_humps, now.progress, now.wobble])
-    }
-
-    expect act.ride.acrobats() >= 10
-  }
-
-  expect (lines, rides) == (589_856_632, 3_448_220_521)
+  expect lines == 589_856_632
 }
 
 // These were taken from the game as it was when it sped up for only eight laps.
@@ -150,6 +138,35 @@ test "the first lap on the line takes half as long again in a Matinée" {
   (show, seconds) = each((Show.matinee, "28.2"), (Show.evening, "18.8"), (Show.gala, "18.8"))
   var act = Act(412, show: show)
   expect time_until(edit act, :understudy, it => it.humps == 32) == seconds
+}
+
+test "on the line, each lap after the ninth is quicker than the last" {
+  (show, laps) = each(
+    (Show.evening, ["12.8", "12.3", "11.9", "11.4"]),
+    (Show.matinee, ["19.2", "18.5", "17.8", "17.1"]),
+  )
+
+  var act = Act(each(412, 77), show: show)
+  _ = time_until(edit act, :understudy, it => it.acrobats() == 8)
+  for index, seconds in laps {
+    expect time_until(edit act, :understudy, it => it.acrobats() == 9 + index) == seconds
+  }
+}
+
+test "on the line, the ninth lap ends when it always did, and the twelfth ends sooner" {
+  (show, humps, seconds) =
+    each((Show.evening, 288, "139.3"), (Show.evening, 384, "174.9"), (Show.matinee, 384, "262.3"))
+  var act = Act(each(412, 77), show: show)
+  expect time_until(edit act, :understudy, it => it.humps == humps) == seconds
+  expect act.ride.silky_humps == humps
+}
+
+test "with hands off after eleven laps, the fall comes at the twelfth lap's pace" {
+  (show, seconds) = each((Show.matinee, "3.6"), (Show.evening, "2.4"))
+  var act = Act(412, show: show)
+  _ = time_until(edit act, :understudy, it => it.humps == 352)
+  expect time_until(edit act, :player(:straight), it => it.has_fallen()) == seconds
+  expect (act.ride.acrobats(), act.ride.humps, act.ride.silky_humps) == (11, 357, 354)
 }
 
 test "a Matinée looks just like an Evening that's played back slowly" (
@@ -200,9 +217,9 @@ test "the humps seen beyond a Gala's starting line are already the next lap's" {
   }
 }
 
-test "a Gala that's ridden on its lines triumphs at 152.1 seconds, and keeps its last stars" {
+test "a Gala that's ridden on its lines triumphs at 151.6 seconds, and keeps its last stars" {
   var act = Act(412, show: :gala)
-  expect time_until(edit act, :understudy, it => it.is_over()) == "152.1"
+  expect time_until(edit act, :understudy, it => it.is_over()) == "151.6"
   expect act.ride.has_triumphed() and act.ride.silky_humps == 320 and not act.is_frozen()
   act.advance(1800.0, :player(:inward))
   expect act.is_frozen() and act.tumble() is none and act.marks.all(it => it.is_found)

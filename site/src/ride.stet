@@ -16,7 +16,6 @@ pub const forgiveness = 2500
 // Speeds are in lengths per tick.
 const first_speed = 68
 const speed_gain_per_lap = 4
-pub const top_speed = 100
 
 pub table Steer | steps: Int {
   inward        | -1
@@ -106,10 +105,13 @@ pub fn Ride.aim(self) -> Miss {
 
 pub fn jolt(miss: Miss, acrobats: Int) -> Int { miss.abs() * (2 + acrobats) }
 
-fn Ride.speed(self) -> Int {
-  claim 0 < result <= top_speed
+// The bicycle gains speed after each lap, until one more gain would leave a matching hump fewer
+// ticks than it takes to steer the ring's worst bend.
+pub fn Ride.speed(self) -> Int {
+  claim first_speed <= result and result * @ring.worst_bend <= side
 
-  min(first_speed + @acrobats() * speed_gain_per_lap, top_speed)
+  most_gains = (side / @ring.worst_bend - first_speed) / speed_gain_per_lap
+  first_speed + min(@acrobats(), most_gains) * speed_gain_per_lap
 }
 
 // How long this hump takes on the clock.
@@ -147,6 +149,10 @@ pub fn Ride.tick(edit self, steer: Steer) {
   // The bicycle never stands still, and steers by no more than a step.
   claim @has_fallen() or old @has_triumphed() or @humps > old @humps or @progress > old @progress
   claim (@radius - old @radius).abs() <= 1
+
+  // It never slows down, and gains speed only as a lap ends.
+  claim @speed() >= old @speed()
+  claim if @acrobats() == old @acrobats() { @speed() == old @speed() }
 
   // It goes the way that it's steered, unless the curb or the rail is in the way.
   claim if not old @is_over() {
@@ -210,7 +216,7 @@ fn Ride.wobble_after_landing(self) -> Int {
 }
 
 fn Ride.enter_next_hump(edit self, progress: Int) {
-  proved require 0 <= progress < top_speed
+  proved require 0 <= progress < @speed()
   proved require not @is_over()
 
   next = Crossing(@crossing.exit, @length_ahead(1))
@@ -228,8 +234,18 @@ pub proof fn each_acrobat_magnifies_a_jolt(miss: Miss, acrobats: u32) {
   claim jolt(miss, Int(acrobats) + 1) - jolt(miss, acrobats) == miss.abs()
 }
 
-pub proof fn speeds_up_for_eight_laps(earlier: Ride, later: Ride) {
-  claim (earlier.speed() < later.speed()) == (earlier.acrobats() < min(later.acrobats(), 8))
+// Each of the first 33 laps adds a seventeenth of the starting speed, in every ring and show.
+pub proof fn gains_alike_in_every_ring(ride: Ride) {
+  claim if ride.acrobats() <= 33 { 17 * ride.speed() == (17 + ride.acrobats()) * 68 }
+}
+
+// So does every later lap, unless the ring's line would then be too quick to steer.
+pub proof fn keeps_picking_up_speed(earlier: Ride, later: Ride) {
+  require earlier.ring == later.ring and later.acrobats() == earlier.acrobats() + 1
+
+  spec quicker = earlier.speed() + first_speed / 17
+  claim later.speed()
+    == if quicker * later.ring.worst_bend <= side { quicker } else { earlier.speed() }
 }
 
 pub spec fn after_tick(ride: Ride, steer: Steer) -> Ride {

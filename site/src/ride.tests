@@ -1,3 +1,5 @@
+import ./steering
+
 fn ride_for(edit ride: Ride, ticks: Int, steer: Steer) {
   for _ in 0..ticks { ride.tick(steer) }
 }
@@ -73,4 +75,18 @@ test "even the gentlest ring has to be steered" {
   while not ride.has_fallen() and ride.acrobats() < 2 { ride.tick(:straight) }
 
   expect ride.has_fallen()
+}
+
+// The page reads the keys only once a frame, so a line that needed them every tick would be no use.
+test "at any ring's top speed, twenty changes of key a second can ride it without a clunk" {
+  set_time_limit(120s)
+  for number in 1..=ring.ring_count {
+    var ride = Ride { ..Ride(Ring(number)), humps: 60 * humps_per_lap }
+    top_speed = ride.speed()
+    while ride.acrobats() < 62 and ride.wobble == 0 {
+      ride_for(edit ride, 13, steering.follow_line(ride))
+    }
+
+    expect (number, ride.silky_humps, ride.speed()) == (number, 64, top_speed)
+  }
 }

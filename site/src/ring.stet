@@ -15,7 +15,7 @@ pub const rail = 1400
 pub const innermost_line = 780
 pub const outermost_line = 1220
 
-// This is the furthest that the smooth line moves between one hump and the next.
+// This is the furthest that any ring's smooth line moves between one hump and the next.
 pub const sharpest_bend = 50
 
 // When the humps are relaid, at least this many would be red on the line before.
@@ -26,6 +26,9 @@ pub const ring_count = 9999
 pub type RingNumber = Int where 1 <= it <= ring_count
 pub type Radius = Int where inner_curb <= it <= rail
 pub type LineRadius = Int where innermost_line <= it <= outermost_line
+
+// How sharply a ring's line bends at its worst. No ring's is anywhere near straight.
+type Bend = Int where sharpest_bend / 2 <= it <= sharpest_bend
 pub type Length = Int where side / 3 <= it <= 2 * side
 
 // `radii` has the radius at which each hump is exactly one side long. That also says how wide the
@@ -56,6 +59,11 @@ fn Line.new(first: LineRadius, wanted: [LineRadius]) -> Line {
   Line { radii }
 }
 
+// How far the line moves from this hump to the next.
+fn Line.bend_after(self, hump: Int) -> Int {
+  (Int(@radii[(hump + 1) % humps_per_lap]) - @radii[hump]).abs()
+}
+
 // How many of this line's humps would be red for a rider who kept to another.
 fn Line.misfits_along(self, ridden: Line) -> Int {
   lengths = List.filled_by(humps_per_lap, hump => side * ridden.radii[hump] / @radii[hump])
@@ -78,8 +86,11 @@ fn Line.relaid(self, edit rng: random.Rng) -> Line {
 }
 
 // `lines` has the smooth line for each lap, and the last of them stays down for good.
-pub type Ring { pub readonly number: RingNumber, lines: List<Line> }
+pub type Ring { pub readonly number: RingNumber, lines: List<Line>, pub readonly worst_bend: Bend }
   claim @lines.size >= 1
+  claim every line in @lines {
+    every hump in 0..humps_per_lap { line.bend_after(hump) <= @worst_bend }
+  }
   // They all cross the starting line at one place, so each leads as gently into the next.
   claim every line in @lines { line.radii[0] == @lines[0].radii[0] }
 
@@ -90,12 +101,26 @@ pub fn Ring.new(number: RingNumber, line_count: Int = 1) -> Ring {
     result.lines[lap].misfits_along(result.lines[lap - 1]) >= 8
   }
 
+  // The worst bend is one that's really there, so it holds the bicycle back no more than it must.
+  claim any line in result.lines {
+    any hump in 0..humps_per_lap { line.bend_after(hump) == result.worst_bend }
+  }
+
   var rng = random.new(number)
   waves = wavy_line(edit rng)
   var lines: List<Line> = [Line(waves[0], waves)]
   for lap in 1..line_count { lines.push(lines[lap - 1].relaid(edit rng)) }
 
-  Ring { number, lines }
+  Ring { number, lines, worst_bend: Bend(worst_bend_of(lines)) }
+}
+
+fn worst_bend_of(lines: [Line]) -> Int {
+  var worst = 0
+  for line in lines {
+    for hump in 0..humps_per_lap { worst = max(worst, line.bend_after(hump)) }
+  }
+
+  worst
 }
 
 pub spec fn Ring.line_count(self) -> Int { @lines.size }

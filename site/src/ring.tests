@@ -4,7 +4,7 @@ test "a number always gives the same ring, and the next gives another" {
 }
 
 test "a hump's length is in proportion to its distance from the middle" {
-  ring = Ring { number: 1, lines: [Line { radii: List.filled(humps_per_lap, LineRadius(1000)) }] }
+  ring = Ring { ..Ring(1), lines: [Line { radii: List.filled(humps_per_lap, LineRadius(1000)) }] }
   expect ring.hump_length(0, 600) == 6000
   expect ring.hump_length(5, 1000) == 10_000
   expect ring.hump_length(40, 1400) == 14_000

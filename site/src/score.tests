@@ -31,3 +31,19 @@ test "the band spreads each beat over its hump, so it plays a Matinée slowly" {
 
   expect between(before, act.ride)[1].delay.is_near(half_hump, 0.001)
 }
+
+// No ring lets the bicycle go faster than 6511 does, and no frame is longer than these.
+test "the band keeps one beat to a hump, however fast the bicycle goes" {
+  var act = Act(each(412, 6511)), beats = 0
+  while act.ride.acrobats() < 60 {
+    before = act.ride
+    act.advance(100.0, :understudy)
+    oompah = between(before, act.ride).filter(it => it.voice == :calliope and it.pitch <= 55)
+    if oompah is [_, pah] {
+      beats += 1
+      expect pah.delay.is_near(0.294 * 68.0 / F64(act.ride.speed()), 0.001)
+    }
+
+    expect beats == act.ride.humps
+  }
+}

@@ -1,7 +1,7 @@
 // Which way to steer, and the proof that every ring's smooth line can be steered.
 import ./crossing { Crossing, catch_width, perfect }
 import ./playbill { Show }
-import ./ride { Ride, Steer, top_speed }
+import ./ride { Ride, Steer }
 import ./ring { Ring, side }
 
 // The advice that the player is given.
@@ -23,12 +23,13 @@ pub fn follow_line(ride: Ride) -> Steer {
 }
 
 // The wheel is in step on a matching hump, the tower is still, and there is time to steer to the
-// next hump's line, even at top speed.
+// next hump's line. The tick that reaches that hump steers too, so it can take the last step.
 spec fn is_on_line(ride: Ride) -> Bool {
   // A proof's numbers have no limit, but `line_at` takes an Int.
   next_hump = min(ride.humps + 1, Int.max_value())
   steps_to_go = (ride.ring.line_at(next_hump) - ride.radius).abs()
-  ride.crossing == perfect and ride.wobble == 0 and steps_to_go * top_speed <= side - ride.progress
+  has_time = (steps_to_go - 1) * ride.speed() < side - ride.progress
+  ride.crossing == perfect and ride.wobble == 0 and has_time
 }
 
 // Together, these two say that `follow_line` keeps a ride perfect in any ring, for ever or until

@@ -44,14 +44,15 @@ test "a misfit throws each acrobat further than the one below" {
   for story in 1..5 { expect furthest[story] > furthest[story - 1] }
 }
 
-// The furthest that anyone leans in two seconds of the understudy's riding. An acrobat who is still
-// somersaulting in, as a lap begins, doesn't count.
+// Everyone but an acrobat who is still somersaulting in, as a lap begins.
+fn landed(act: Act) -> List<Figure> { act.figures()[..=(act.ride.humps - 2) / humps_per_lap] }
+
+// The furthest that anyone leans in two seconds of the understudy's riding.
 fn furthest_lean(edit act: Act) -> F64 {
   var furthest = 0.0
   for _ in 0..50 {
     act.advance(40.0, :understudy)
-    landed = (act.ride.humps - 2) / humps_per_lap
-    for performer in act.figures()[..=landed] { furthest = max(furthest, performer.lean.abs()) }
+    for performer in landed(act) { furthest = max(furthest, performer.lean.abs()) }
   }
 
   furthest
@@ -95,15 +96,11 @@ test "a tall tower stands straight for a player who keeps the diamond on the gol
   }
 }
 
-type Laps = Int where 0 <= it <= 30
+type Laps = Int where 0 <= it <= 55
 
 // Whatever makes anyone lean, the road has to show a missed dip for it. A jolt reaches the top of
 // the tallest tower within eight humps.
-test "however a tower is steered, it leans at a missed dip, and never without one" (
-  number: RingNumber,
-  laps: Laps,
-  nudges: [Steer; 8],
-) {
+fn expect_honest_lean(number: RingNumber, laps: Laps, nudges: [Steer; 8]) {
   var act = Act(number)
   while act.ride.humps < laps * humps_per_lap + 2 { act.advance(100.0, :understudy) }
 
@@ -116,11 +113,24 @@ test "however a tower is steered, it leans at a missed dip, and never without on
     // The sway eases to a stop within a tenth of a second of the bar emptying.
     if act.ride.wobble > 0 { last_shaken = act.seconds() }
     is_calm = last_shaken.map(time => act.seconds() - time > 0.1) else true
-    is_upright = act.figures().all(performer => performer.lean.is_near(0.0, 1e-9))
+    is_upright = landed(act).all(performer => performer.lean.is_near(0.0, 1e-9))
     recent = act.road().humps.filter(it => act.ride.humps - 8 <= it.number <= act.ride.humps)
     if is_calm and recent.all(it => it.crossing.exit == 0) { expect is_upright }
     if act.ride.crossing.entry != 0 { expect not is_upright }
   }
+}
+
+test "however a tower is steered, it leans at a missed dip, and never without one" (
+  number: RingNumber,
+  laps: Laps,
+  nudges: [Steer; 8],
+) {
+  expect_honest_lean(number, laps, nudges)
+}
+
+test "it does so where the lap is quick enough for another acrobat to leap on meanwhile" {
+  nudges: [Steer; 8] = [:inward, :inward, :outward, :outward, :inward, :inward, :outward, :inward]
+  expect_honest_lean(9662, 27, nudges)
 }
 
 test "at a triumph the tenth acrobat leaps on, and even a shaken tower ends up standing straight" {
