@@ -64,6 +64,13 @@ fn Line.bend_after(self, hump: Int) -> Int {
   (Int(@radii[(hump + 1) % humps_per_lap]) - @radii[hump]).abs()
 }
 
+fn Line.worst_bend(self) -> Int {
+  claim every hump in 0..humps_per_lap { @bend_after(hump) <= result }
+  claim any hump in 0..humps_per_lap { @bend_after(hump) == result }
+
+  List.filled_by(humps_per_lap, hump => @bend_after(hump)).max() else panic("a lap has no humps")
+}
+
 // How many of this line's humps would be red for a rider who kept to another.
 fn Line.misfits_along(self, ridden: Line) -> Int {
   lengths = List.filled_by(humps_per_lap, hump => side * ridden.radii[hump] / @radii[hump])
@@ -111,16 +118,8 @@ pub fn Ring.new(number: RingNumber, line_count: Int = 1) -> Ring {
   var lines: List<Line> = [Line(waves[0], waves)]
   for lap in 1..line_count { lines.push(lines[lap - 1].relaid(edit rng)) }
 
-  Ring { number, lines, worst_bend: Bend(worst_bend_of(lines)) }
-}
-
-fn worst_bend_of(lines: [Line]) -> Int {
-  var worst = 0
-  for line in lines {
-    for hump in 0..humps_per_lap { worst = max(worst, line.bend_after(hump)) }
-  }
-
-  worst
+  worst_bend = lines.map(line => line.worst_bend()).max() else panic("a ring has no line")
+  Ring { number, lines, worst_bend: Bend(worst_bend) }
 }
 
 pub spec fn Ring.line_count(self) -> Int { @lines.size }
