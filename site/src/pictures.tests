@@ -40,9 +40,21 @@ fn look_closely(tab: BrowserTab, width: Int, height: Int) {
   wait(200ms)
 }
 
+data Extent { width: F64, height: F64 }
+
+// The side view's size after `look_closely`. This goes by the canvas's own pixels, as `color_at`
+// does, since under test a narrow window's `bounding_box` can differ from them by a line of text.
+fn side_extent(tab: BrowserTab) -> Extent {
+  sizes = ["width", "height"].map(name => {
+    tab.attribute(css(".side-view canvas"), name)?.to_float() else panic("there's no {name}")
+  })
+
+  Extent { width: sizes[0] / 2.0, height: sizes[1] / 2.0 }
+}
+
 // The side view starts 0.48 below the dips.
 fn side_lens(tab: BrowserTab, sides_high: F64) -> Lens {
-  box = tab.bounding_box(css(".side-view canvas"))
+  box = side_extent(tab)
   scale = box.height / sides_high
   origin = Point(front_axle_x(box.width, scale), box.height - 0.48 * scale)
   (left, right) = (-origin.x / scale, (box.width - origin.x) / scale)
@@ -51,7 +63,7 @@ fn side_lens(tab: BrowserTab, sides_high: F64) -> Lens {
 
 // The close-up is a square near the top left. It's 2.2 sides wide, and centered on the front wheel.
 fn close_up_lens(tab: BrowserTab) -> Lens {
-  box = tab.bounding_box(css(".side-view canvas"))
+  box = side_extent(tab)
   size = min(0.32 * box.width, 0.5 * box.height)
   scale = size / 2.2
   origin = Point(0.58 * size, 0.09 * box.height + size - 0.48 * scale)
@@ -185,6 +197,34 @@ test "as a Gala starts, the third hump is red, and tells whether it's too long o
   humps = Act(number, show: :gala).road().humps.filter(it => it.number is 0..=2)
   expect humps.map(it => lens.ink_at(Point(it.left + 0.1, -0.1))) == [gold, gold, red]
   expect humps.map(it => lens.sign_on(it)) == ["", "", sign]
+}
+
+// Ring 77's Matinée on a narrow phone, paused after a second and a half with hands off.
+fn pause_on_phone() -> (BrowserTab, Act) {
+  tab = open_small(address: "/?ring=77&show=matinee")
+  set_off(tab)
+  wait(1500ms)
+  tab.press("p")
+  look_closely(tab, 344, 866)
+  var act = Act(77, show: :matinee)
+  act.advance(1500.0, :player(:straight))
+  (tab, act)
+}
+
+test "on a narrow phone, each minus ahead is as wide as ever, and has red above and below it" {
+  set_time_limit(120s)
+  (tab, act) = pause_on_phone()
+
+  // The picture is 8.2 matching humps wide.
+  box = side_extent(tab)
+  lens = side_lens(tab, 8.2 * 0.8814 * box.height / box.width)
+  ahead = act.road().humps.filter(it => it.left > 0.0 and lens.shows(it.middle(), 0.26))
+  expect ahead.size == 3
+  for hump in ahead {
+    for x in [-0.24, 0.0, 0.24].map(it => hump.middle() + it) {
+      expect [-0.145, -0.04, 0.06].map(y => lens.ink_at(Point(x, y))) == [red, paper, red]
+    }
+  }
 }
 
 test "under a tall tower, the close-up shows the front wheel meeting the road" {

@@ -8,6 +8,7 @@ import ./ink { Pen, black, gold, maroon, paper, red, straw }
 import ./tent { horizon }
 
 const depth = 0.16
+const outline = 0.03
 
 pub fn draw(pen: Pen, camera: Camera, road: Road) {
   draw_spokes(pen, camera, road)
@@ -32,7 +33,7 @@ fn draw_spokes(pen: Pen, camera: Camera, road: Road) {
 fn draw_hump(pen: Pen, camera: Camera, hump: Hump) {
   fits = crossing.fits(hump.crossing.length)
   ink.shape(pen, profile(hump, 0.0), black)
-  ink.shape(pen, profile(hump, 0.03), if fits { gold } else { red })
+  ink.shape(pen, profile(hump, outline), if fits { gold } else { red })
   if hump.right() <= 0.0 {
     draw_verdict(pen, hump)
   } else if not fits {
@@ -55,10 +56,25 @@ fn profile(hump: Hump, inset: F64) -> List<Point> {
 // surface, where no wheel can hide them, and grow as the camera pulls back.
 fn draw_sign(pen: Pen, camera: Camera, hump: Hump) {
   reach = min((0.03 * camera.height()).clamp(0.13, 0.26), 0.4 * (hump.right() - hump.left))
-  center = Point(hump.middle(), 0.11 - reach)
-  var bars: List<Point> = [Point(reach, 0.3 * reach)]
-  if hump.crossing.length > side { bars.push(Point(0.3 * reach, reach)) }
-  for half in bars { ink.box(pen, center.minus(half), center.plus(half), paper) }
+  if hump.crossing.length > side {
+    center = Point(hump.middle(), 0.11 - reach)
+    for half in [Point(reach, 0.3 * reach), Point(0.3 * reach, reach)] {
+      ink.box(pen, center.minus(half), center.plus(half), paper)
+    }
+  } else {
+    (corner, opposite) = minus_box(hump, reach)
+    ink.box(pen, corner, opposite, paper)
+  }
+}
+
+// A minus that touched the dark band would look like a gap in the road. So it lies midway up the
+// red, and is flattened if that's what it takes to leave a rim of red above and below.
+fn minus_box(hump: Hump, reach: F64) -> (Point, Point) {
+  rim = 0.03
+  room = hump.height_at(hump.middle() + reach) - outline + depth
+  center = Point(hump.middle(), room / 2.0 - depth)
+  half = Point(reach, min(0.3 * reach, room / 2.0 - rim))
+  (center.minus(half), center.plus(half))
 }
 
 // Under each dip that the front wheel has passed, this says how its corner came down.
