@@ -227,6 +227,17 @@ test "on a narrow phone, each minus ahead is as wide as ever, and has red above 
   }
 }
 
+test "the close-up has the rider's feet on the pedals, and legs above them" {
+  set_time_limit(120s)
+  (tab, act) = pause_on_phone()
+  lens = close_up_lens(tab)
+  expect [false, true].map(is_near => lens.ink_at(act.bicycle().pedal(is_near))) == [maroon, maroon]
+
+  // The rider's shorts are red.
+  rider = act.figures()[0]
+  expect lens.ink_at(rider.hips.plus(rider.legs[1].root.toward(rider.legs[1].joint, 0.3))) == red
+}
+
 test "under a tall tower, the close-up shows the front wheel meeting the road" {
   set_time_limit(4m)
   tab = open_small()

@@ -69,6 +69,7 @@ fn draw_close_up(pen: Pen, area: Camera, act: Act) {
     humps.draw(pen, lens, road)
     humps.draw_axle_path(pen, lens, road)
     machine.draw(pen, act.bicycle())
+    people.draw(pen, act.figures()[..1])
   })
 }
 
