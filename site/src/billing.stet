@@ -64,7 +64,13 @@ pub fn for_poster(ride: Ride, stage_name: Str) -> Wording {
   }
 }
 
-pub fn Wording.read_aloud(self) -> Text { "{@star} in {@headline}. {@boast}. {@feats}. {@venue}." }
+pub fn Wording.read_aloud(self) -> Text {
+  "{@star} in {stopped(@headline)} {stopped(@boast)} {@feats}. {@venue}."
+}
+
+fn stopped(words: Str) -> Text {
+  if words.ends_with("!") { words } else { "{words}." }
+}
 
 test "no two towers share a headline" {
   expect Set.of(List.filled_by(50, acrobats => for_tower(acrobats).headline)).size == 50

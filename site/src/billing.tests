@@ -32,3 +32,20 @@ test "a triumph has a poster of its own" {
     venue: "Gala ★ An unrivaled triumph in Ring No. 412",
   }
 }
+
+test "the spoken label adds no full stop after an exclamation mark" {
+  (acrobats, billed) = each(
+    (0, "A Person on a Bicycle. The wheels, it must be said, are square."),
+    (2, "The Astounding Triple Decker! Physicians have advised against it."),
+    (5, "Now with an Actual Bear!! Euclid weeps! Newton demands a recount!"),
+    (10, "Infinity Outnumbered!!! All of history was merely the opening act."),
+    (11, "Infinity Outnumbered 2 to 1!!! The printer has run out of adjectives, and fled."),
+  )
+
+  var act = Act(412)
+  while act.ride.acrobats() < acrobats { act.advance(4.0, :understudy) }
+  humps = 32 * acrobats
+  expect for_poster(act.ride, "Olé!").read_aloud()
+    == "OLÉ! in {billed} {acrobats} acrobats ★ {humps} humps ★ {humps} of pure silk. "
+      + "Evening ★ Positively the last appearance in Ring No. 412."
+}

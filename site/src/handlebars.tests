@@ -75,7 +75,9 @@ test "a flawless Gala never opens the curtain, and ends in a poster of triumph" 
 
   expect text_of(tab, "#acrobats, #humps, #silk, #record, h2")
     == "10 | 320 | 320 | 320 | A triumph!"
-  expect tab.name_of(css("#poster")).contains("10 acrobats ★ 320 humps ★ 320 of pure silk. Gala")
+  label = tab.name_of(css("#poster"))
+  expect label.contains("Infinity Outnumbered!!! All of history was merely the opening act.")
+  expect label.contains("10 acrobats ★ 320 humps ★ 320 of pure silk. Gala")
   tab.press("escape")
   tab.click("See poster")
   expect text_of(tab, "h2") == "A triumph!"
