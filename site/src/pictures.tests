@@ -353,5 +353,14 @@ test "a Gala's pictures show its tenth lap's layout and whole tower, and its pos
   wait(2s)
   look_closely(tab, 1280, 800)
   expect tab.is_visible("A triumph!") and act.figures().size == 11
-  expect_troupe(poster_lens(tab, act), act)
+  poster = poster_lens(tab, act)
+  expect_troupe(poster, act)
+
+  // The humps past the finish would be red, but the poster has only gold ones, with no sign.
+  expect act.road().humps.any(it => it.crossing.length < 9600 and poster.shows(it.middle(), 0.1))
+  for hump in act.road().matching_ahead().humps.filter(it => poster.shows(it.middle(), 0.3)) {
+    for (across, y) in [(0.0, 0.1), (0.0, -0.04), (-0.2, -0.1), (0.2, -0.1)] {
+      expect poster.ink_at(Point(hump.middle() + across, y)) == gold
+    }
+  }
 }

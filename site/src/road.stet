@@ -85,6 +85,18 @@ pub fn Road.new(behind: [Crossing], ride: Ride) -> Road {
   Road { humps }
 }
 
+// The same road as far as the front wheel's hump, with matching humps beyond that.
+pub fn Road.matching_ahead(self) -> Road {
+  var humps = @humps.filter(hump => hump.left <= 0.0)
+  while humps.size < @humps.size {
+    last = humps[humps.size - 1]
+    crossing = Crossing(last.crossing.exit, side)
+    humps.push(Hump { number: last.number + 1, left: last.right(), crossing })
+  }
+
+  Road { humps }
+}
+
 fn Road.hump_under(self, x: F64) -> Hump {
   @humps.last_where(hump => hump.left <= x) else panic("the wheel is off the road")
 }

@@ -1,3 +1,4 @@
+import ./act { Act }
 import ./crossing { Miss, perfect }
 import ./ring { Length, Ring, RingNumber }
 import ./steering
@@ -102,4 +103,23 @@ test "a hump that only nearly matches moves the axle by under a hundredth of a s
   road = road_of([Crossing(0, each(9600, 10_400)); 5])
   x = mix(road.humps[2].left, road.humps[2].right(), F64(along) / 255.0)
   expect road.wheel_at(x).axle.y.is_near(level, 0.01)
+}
+
+test "past a Gala's finish, the road can be made to match without changing what was ridden" {
+  var act = Act(412, show: :gala)
+  is_astray = each(false, true)
+  while act.ride.humps < 318 { act.advance(4.0, :understudy) }
+  while not act.ride.is_over() {
+    act.advance(4.0, if is_astray { :player(:inward) } else { :understudy })
+  }
+
+  (real, humps) = (act.road().humps, act.road().matching_ahead().humps)
+  expect act.ride.has_triumphed() and humps.map(it => it.number) == real.map(it => it.number)
+  expect humps.filter(it => it.number <= 320) == real.filter(it => it.number <= 320)
+  expect humps.all(it => it.crossing.length == side) == not is_astray
+  for index, hump in humps {
+    if hump.number > 320 {
+      expect hump.crossing.length == side and hump.left == humps[index - 1].right()
+    }
+  }
 }

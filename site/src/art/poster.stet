@@ -39,7 +39,10 @@ fn draw_heading(pen: Pen, wording: Wording) {
 fn draw_plate(pen: Pen, act: Act) {
   plate.fill(pen, -0.5, black)
   camera = side_view.frame_everyone(act.figures(), plate.width() / plate.height())
-  camera.inset(pen, plate, () => side_view.draw_scene(pen, camera, act))
+
+  // Nobody has to steer past the finish, so no misfit there spoils a triumph.
+  road = if act.ride.has_triumphed() { act.road().matching_ahead() } else { act.road() }
+  camera.inset(pen, plate, () => side_view.draw_scene(pen, camera, act, road))
 }
 
 fn draw_ribbon(pen: Pen, boast: Str) {

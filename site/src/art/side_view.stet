@@ -2,7 +2,7 @@
 import ../act { Act }
 import ../figure { Figure }
 import ../point { Point, mix }
-import ../road { matching_width, wheelbase }
+import ../road { Road, matching_width, wheelbase }
 import ./camera { Camera, aspect_of }
 import ./humps
 import ./ink { Pen, black, gold, paper }
@@ -28,7 +28,7 @@ const narrow_aspect = 0.76
 pub fn draw(pen: Pen, act: Act) {
   (camera, close_up) = frame(act, aspect_of(pen))
   camera.aim(pen)
-  draw_scene(pen, camera, act, close_up: close_up)
+  draw_scene(pen, camera, act, act.road(), close_up: close_up)
 }
 
 // Gives what the picture shows, and the part of that which the close-up covers.
@@ -83,8 +83,7 @@ pub fn frame_everyone(figures: [Figure], aspect: F64) -> Camera {
   Camera(middle, bottom, height, aspect)
 }
 
-pub fn draw_scene(pen: Pen, camera: Camera, act: Act, close_up: Camera? = none) {
-  road = act.road()
+pub fn draw_scene(pen: Pen, camera: Camera, act: Act, road: Road, close_up: Camera? = none) {
   tent.draw(pen, camera, act.seconds() * 0.4)
   humps.draw(pen, camera, road)
   humps.draw_axle_path(pen, camera, road)
