@@ -48,3 +48,67 @@ These are as README.md or the ticket describes them, so I haven't counted them a
   + just past the finish, where the front wheel stops. In 3,204 rings, that hump is red for a rider
   who lets go on the line of the last one. The ticket makes only the humps beyond it gold. Should
   it be gold too?
+
+## 2027-01-08, at 72b044a
+
+This second review looked where the first didn't, again in Chromium with emulated touch. I measured
+the band's output, kept steering as the poster opened, and reset the browser's graphics. I tried
+high contrast and dark mode, windows under 320 high, small windows under up to ten acrobats, other
+keyboard layouts, damaged records, a name typed in another tab, and copying the link over plain
+HTTP. A hands-off ride in each show fell at the same hump at 10, 30 and 240 frames a second, and
+memory stayed near 4 MB from the 10th lap to the 27th. No rule of the ride itself broke. The code
+hasn't changed, so the two bugs above are still open.
+
+### Bugs
+
+**3. On an upright phone, a late tap on "In" throws the poster away and changes the ring.**
+- Input: a touch screen of 390 by 664, at `?ring=412`. Tap "Ride!", and then tap the upper part of
+  "In", at (50, 566), four times a second. Keep on through the tumble, which takes 1.8 seconds. One
+  tap just as the poster opens does it too, as it does at (50, 570) in 375 by 667, and at (50, 531)
+  in 360 by 640.
+- Right answer: the poster stays. SPEC.md ends the ride with it, and the player was steering, and
+  never asked for another ride.
+- What it did: the tap pressed "Try a new ring", which opens over up to 30% of "In". The poster
+  showed for a third of a second, and a ride began in ring 9205, with no way back to the poster.
+  Lower down, at (50, 611), the same tapping pressed "Save poster", and began five downloads.
+
+**4. After the browser's graphics are reset, "Save poster" saves an empty picture, and says it
+worked.**
+- Input: Chromium with its canvases on the GPU, for which I used `--use-angle=swiftshader
+  --enable-unsafe-swiftshader --ignore-gpu-blocklist --enable-gpu-rasterization`. At `?ring=412`,
+  ride to the poster. Send the DevTools command `Browser.crashGpuProcess`, wait five seconds, and
+  press "Save poster". That stands in for a driver's reset, or a phone that takes back a hidden
+  tab's graphics. I didn't see one happen by itself.
+- Right answer: the poster, on the screen and in the file, since the browser had restored all three
+  canvases. Failing that, a notice that it wasn't saved.
+- What it did: the poster vanished and stayed away. The notice said "Hot off the press.", and every
+  pixel of the 1200 by 1680 file was transparent. "Change show" and then "See poster" drew it again.
+
+**5. In high contrast, the wobble bar always looks empty, and the gauge has no gold.**
+- Input: emulate `forced-colors: active`, light or dark, as Windows' contrast themes set it. At
+  `?ring=412`, in 1000 by 620, ride hands off to 14 humps.
+- Right answer: a bar that's 51% full, as it is in ordinary colors, and a band to keep the diamond
+  on. README.md says that a full bar is a fall, and the first screen says to keep to the gold.
+- What it did: the bar was an empty outline, just as at the start. The diamond floated on a blank
+  ground, with no track and no gold. The words of advice and both pictures still showed.
+
+**6. On a touch screen, a first ride that's started by holding "In" is silent, and then plays all
+that it missed in one blast.**
+- Input: a touch screen of 390 by 664, freshly loaded at `?ring=412`. Touch nothing else, hold "In"
+  for four seconds, and let go. I read the level with an analyser on the band's output.
+- Right answer: each sound at its own hump, or not at all where the browser doesn't yet allow sound.
+  The same hold after a tap on "Ride!", or by the ← key, peaks at 0.31 of full scale, and a whole
+  hands-off ride at 0.35.
+- What it did: nothing sounded until the finger lifted. Then six clunks and the opening notes
+  sounded together, and peaked at 1.76, which is past full scale. A hold of three seconds gave 1.2,
+  and one of five gave 2.4. One of two seconds gave only 0.4.
+
+### For the owner to decide
+
+- **A window under 320 high cuts off the gauge.** README.md's layout tests stop at that height, but
+  a small phone on its side can have less under its address bar. At 740 by 280, the wobble bar and
+  most of the diamond are below the screen. At 568 by 260, the gauge's whole track is. The poster
+  fits in both. Should the ride fit too, without scrolling?
+- **P doesn't pause on a Russian or Greek keyboard.** It goes by its letter, where A and D go by
+  their places, and those layouts have no P. The Pause button is still there. Should P go by its
+  place when the key has no Latin letter?
