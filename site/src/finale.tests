@@ -1,7 +1,10 @@
 import test_tabs { BrowserTab, becomes_true, css, wait }
 import ./art/ink
 import ./band { Speaker }
-import ./helpers { Silence, fall_off, ink_at, open_show, set_off, text_of }
+import ./helpers {
+  Silence, coast_to_tumble, fall_off, ink_at, open_phone, open_show, set_off, shows_coasting_poster,
+  text_of, wait_for_poster,
+}
 
 with test_tabs, Speaker = Silence {}
 
@@ -205,4 +208,43 @@ test "holding Enter on Change show doesn't go on to ride, which would lose the p
   tab.key_repeat("enter")
   tab.key_up("enter")
   expect tab.is_visible("See poster")
+}
+
+test "late steering taps leave the poster alone, and a later tap is heeded" {
+  set_time_limit(120s)
+  tab = open_phone(390, 664)
+  coast_to_tumble(tab)
+  wait_for_poster(tab)
+  for (gap, button) in [(100ms, "Try a new ring"), (400ms, "Save poster"), (400ms, "Ride again")] {
+    wait(gap)
+    tab.tap(button)
+    expect shows_coasting_poster(tab)
+  }
+
+  wait(700ms)
+  expect tab.downloads().is_empty() and text_of(tab, "dialog [role=status]") == ""
+  tab.tap("Try a new ring")
+  expect text_of(tab, ".cue") == "Ready…" and text_of(tab, "#ring") != "412"
+}
+
+test "a finger that lands on In during the tumble presses nothing as it lifts" {
+  set_time_limit(120s)
+  tab = open_phone(390, 664)
+  coast_to_tumble(tab)
+  wait(1600ms)
+  tab.finger_down(css("main"), 50.0, 566.0)
+  expect text_of(tab, ".held") == "In"
+  wait_for_poster(tab)
+  wait(each(100ms, 1500ms))
+  tab.finger_up()
+  expect shows_coasting_poster(tab)
+}
+
+test "the keys work as soon as the poster opens" {
+  tab = open_show(address: "/?ring=412")
+  coast_to_tumble(tab)
+  wait_for_poster(tab)
+  wait(100ms)
+  tab.press("enter")
+  expect text_of(tab, ".cue, #ring") == "Ready… | 412"
 }

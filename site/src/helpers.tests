@@ -1,5 +1,5 @@
 // Steps and readings that the page tests share.
-import test_tabs { BrowserTab, becomes_true, css, open_tab, wait }
+import test_tabs { BrowserTab, becomes_true, css, open_blank_tab, open_tab, wait }
 import ./act { Act }
 import ./band { Speaker }
 import ./ride { Ride, Steer }
@@ -17,6 +17,22 @@ pub fn open_show(address: Str = "/?ring=1") -> BrowserTab {
   tab = open_tab(address)
   tab.set_frame_rate(10)
   tab
+}
+
+// An Evening in ring 412, on a touch screen.
+pub fn open_phone(width: Int, height: Int) -> BrowserTab {
+  tab = open_blank_tab()
+  tab.add_touch_screen()
+  tab.resize(width, height)
+  tab.visit("/?ring=412")
+  tab.set_frame_rate(10)
+  tab
+}
+
+// Taps whatever is at a point of the window.
+pub fn tap_at(tab: BrowserTab, x: F64, y: F64) {
+  tab.finger_down(css("main"), x, y)
+  tab.finger_up()
 }
 
 // Starts a ride, and waits until the bicycle is about to move.
@@ -66,6 +82,24 @@ pub fn fall_off(tab: BrowserTab) {
   tab.key_down("left")
   expect becomes_true(15s, () => tab.is_visible("Ride again"))
   tab.key_up("left")
+}
+
+// Rides hands off, up to the start of the tumble.
+pub fn coast_to_tumble(tab: BrowserTab) {
+  set_off(tab)
+  expect becomes_true(25s, () => text_of(tab, ".cue") == "Timber!")
+}
+
+// Returns at the moment that the poster opens.
+pub fn wait_for_poster(tab: BrowserTab) {
+  expect becomes_true(2s, () => tab.is_visible(css("#poster")))
+}
+
+// Whether the poster is that of a hands-off ride in ring 412.
+pub fn shows_coasting_poster(tab: BrowserTab) -> Bool {
+  tab.is_visible(css("#poster"))
+    and tab.name_of(css("#poster")).contains("0 acrobats ★ 22 humps ★ 2 of pure silk")
+    and tab.address() == "/?ring=412"
 }
 
 data Hold { steer: Steer, time: Duration = 0s }
