@@ -1,4 +1,4 @@
-import test_tabs { BrowserTab, becomes_true, css, wait }
+import test_tabs { BoundingBox, BrowserTab, becomes_true, css, wait }
 import ./art/ink
 import ./band { Speaker }
 import ./helpers {
@@ -247,4 +247,57 @@ test "the keys work as soon as the poster opens" {
   wait(100ms)
   tab.press("enter")
   expect text_of(tab, ".cue, #ring") == "Ready… | 412"
+}
+
+type Pointer = finger | mouse
+
+fn Pointer.press(self, tab: BrowserTab, box: BoundingBox, time: Duration) {
+  (x, y) = (box.x + box.width / 2.0, box.y + box.height / 2.0)
+  match self {
+    :finger => tab.finger_down(css("main"), x, y)
+    :mouse => {
+      tab.point_at(css("main"), x, y)
+      tab.pointer_down()
+    }
+  }
+
+  wait(time)
+  if self == :finger { tab.finger_up() } else { tab.pointer_up() }
+}
+
+// All that a press on the poster could change.
+fn read_effects(tab: BrowserTab) -> (Text, List<Text>, Int, Text?) {
+  (tab.screen(), tab.texts(css("button:focus")), tab.downloads().size, tab.copied())
+}
+
+test "no part of a new poster heeds a press that began before its first second was over" {
+  set_time_limit(4m)
+  pointer = each(Pointer.all)
+  tab = open_phone(390, 664)
+  set_off(tab)
+  fall_off(tab)
+
+  for part in tab.bounding_boxes(css("#poster, .box-office :is(input, button)")) {
+    tab.press("enter")
+    tab.key_down("left")
+    expect becomes_true(15s, () => text_of(tab, ".cue") == "Timber!")
+    tab.key_up("left")
+
+    // The tumble takes 1.8 seconds, so this ends just as the poster has opened.
+    wait(1600ms)
+    pointer.press(tab, part, 200ms)
+    expect tab.is_visible(css("#poster")) and tab.is_focused("Ride again")
+    untouched = read_effects(tab)
+    expect untouched.2 == 0 and untouched.3 is none
+
+    // The last of these begins at 0.9 seconds, and ends at 1.2.
+    for (gap, time) in [(100ms, 0ms), (400ms, 100ms), (300ms, 300ms)] {
+      wait(gap)
+      pointer.press(tab, part, time)
+      expect read_effects(tab) == untouched
+    }
+  }
+
+  pointer.press(tab, tab.bounding_box("Ride again"), 100ms)
+  expect text_of(tab, ".cue") == "Ready…"
 }
