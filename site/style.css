@@ -235,6 +235,7 @@ main:has(.tickets) {
 .finale .primary { border-color: var(--paper); font-size: 1.3em }
 .finale [role="status"] { min-height: 1.5em }
 .box-office { display: grid; gap: clamp(4px, 1.6vh, 14px); width: 250px; text-align: center }
+.box-office.wet button { opacity: 0.45 }
 
 /* On an upright screen the stage takes the full width, and the handlebars sit under the thumbs. */
 @media (orientation: portrait) and (height > 520px) {

@@ -1,4 +1,5 @@
 // The Great Square Wheel Ride.
+import browser
 import widgets/shortcuts
 import ./band { Speaker, WebAudio }
 import ./boards { Marquee, Scoreboard }
@@ -6,6 +7,7 @@ import ./controls
 import ./finale { Finale }
 import ./handlebars { Handlebars }
 import ./pictures { Picture }
+import ./presses
 import ./show
 import ./tickets { Tickets }
 import ./toolbar { Toolbar }
@@ -28,6 +30,7 @@ fn press_key(event: KeyEvent) {
 view Page() {
   <main
     class="light"
+    on.mount={presses.screen(element)}
     on.keydown={press_key(event)}
     on.keyup={controls.release(:keyboard(event.code))}
   >

@@ -32,7 +32,7 @@ pub view Finale() {
       role="img"
       aria-label={@wording.read_aloud()}
     ></canvas>
-    <div class="box-office">
+    <div class="box-office" class.wet={show.is_poster_wet}>
       <h2>
         if show.act.ride.has_triumphed() {
           "A triumph!"

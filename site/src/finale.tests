@@ -1,10 +1,11 @@
-import test_tabs { BoundingBox, BrowserTab, becomes_true, css, wait }
+import test_tabs { BrowserTab, becomes_true, css, wait }
 import ./art/ink
 import ./band { Speaker }
 import ./helpers {
-  Silence, coast_to_tumble, fall_off, ink_at, open_phone, open_show, set_off, shows_coasting_poster,
-  text_of, wait_for_poster,
+  Pointer, Silence, coast_to_tumble, fall_off, ink_at, middle_of, open_phone, open_show, set_off,
+  shows_coasting_poster, text_of, wait_for_poster,
 }
+import ./point { Point }
 
 with test_tabs, Speaker = Silence {}
 
@@ -59,8 +60,9 @@ test "a button that is held until the poster covers it doesn't steer the next ri
   if is_finger { tab.finger_down("Swing in", 20.0, 20.0) } else { tab.pointer_down() }
   expect becomes_true(15s, () => tab.is_visible("Ride again"))
   if is_finger { tab.finger_up() } else { tab.pointer_up() }
+  wait(1s)
   tab.click("Ride again")
-  expect tab.count(css(".held")) == 0
+  expect text_of(tab, ".cue") == "Ready…" and tab.count(css(".held")) == 0
 }
 
 fn is_on_screen(tab: BrowserTab, target: Str, width: Int, height: Int) -> Bool {
@@ -232,7 +234,7 @@ test "a finger that lands on In during the tumble presses nothing as it lifts" {
   tab = open_phone(390, 664)
   coast_to_tumble(tab)
   wait(1600ms)
-  tab.finger_down(css("main"), 50.0, 566.0)
+  Pointer.finger.down(tab, Point(50.0, 566.0))
   expect text_of(tab, ".held") == "In"
   wait_for_poster(tab)
   wait(each(100ms, 1500ms))
@@ -249,20 +251,38 @@ test "the keys work as soon as the poster opens" {
   expect text_of(tab, ".cue, #ring") == "Ready… | 412"
 }
 
-type Pointer = finger | mouse
+test "each new poster's buttons are dimmed for a second, but not those that See poster brings back" {
+  tab = open_show(address: "/?ring=412")
+  coast_to_tumble(tab)
+  wait_for_poster(tab)
+  wait(900ms)
+  expect tab.count(css(".wet button")) == 5
+  wait(100ms)
+  expect tab.count(css(".wet button")) == 0
 
-fn Pointer.press(self, tab: BrowserTab, box: BoundingBox, time: Duration) {
-  (x, y) = (box.x + box.width / 2.0, box.y + box.height / 2.0)
-  match self {
-    :finger => tab.finger_down(css("main"), x, y)
-    :mouse => {
-      tab.point_at(css("main"), x, y)
-      tab.pointer_down()
-    }
-  }
+  tab.press("escape")
+  coast_to_tumble(tab)
+  wait_for_poster(tab)
+  expect tab.count(css(".wet button")) == 5
+  tab.press("escape")
+  tab.click("See poster")
+  expect tab.count(css(".wet button")) == 0
+  tab.click("Ride again")
+  expect text_of(tab, ".cue") == "Ready…"
+}
 
-  wait(time)
-  if self == :finger { tab.finger_up() } else { tab.pointer_up() }
+test "a later click on the poster doesn't make a finger that's still down from the tumble count" {
+  set_time_limit(120s)
+  tab = open_phone(390, 664)
+  coast_to_tumble(tab)
+  wait(1600ms)
+  Pointer.finger.down(tab, Point(50.0, 566.0))
+  wait_for_poster(tab)
+  wait(1s)
+  tab.click("Your stage name")
+  expect tab.is_focused("Your stage name")
+  tab.finger_up()
+  expect shows_coasting_poster(tab)
 }
 
 // All that a press on the poster could change.
@@ -285,7 +305,7 @@ test "no part of a new poster heeds a press that began before its first second w
 
     // The tumble takes 1.8 seconds, so this ends just as the poster has opened.
     wait(1600ms)
-    pointer.press(tab, part, 200ms)
+    pointer.press(tab, middle_of(part), 200ms)
     expect tab.is_visible(css("#poster")) and tab.is_focused("Ride again")
     untouched = read_effects(tab)
     expect untouched.2 == 0 and untouched.3 is none
@@ -293,11 +313,11 @@ test "no part of a new poster heeds a press that began before its first second w
     // The last of these begins at 0.9 seconds, and ends at 1.2.
     for (gap, time) in [(100ms, 0ms), (400ms, 100ms), (300ms, 300ms)] {
       wait(gap)
-      pointer.press(tab, part, time)
+      pointer.press(tab, middle_of(part), time)
       expect read_effects(tab) == untouched
     }
   }
 
-  pointer.press(tab, tab.bounding_box("Ride again"), 100ms)
+  pointer.press(tab, middle_of(tab.bounding_box("Ride again")), 100ms)
   expect text_of(tab, ".cue") == "Ready…"
 }

@@ -1,7 +1,8 @@
 // Steps and readings that the page tests share.
-import test_tabs { BrowserTab, becomes_true, css, open_blank_tab, open_tab, wait }
+import test_tabs { BoundingBox, BrowserTab, becomes_true, css, open_blank_tab, open_tab, wait }
 import ./act { Act }
 import ./band { Speaker }
+import ./point { Point }
 import ./ride { Ride, Steer }
 import ./score { Note }
 
@@ -29,10 +30,29 @@ pub fn open_phone(width: Int, height: Int) -> BrowserTab {
   tab
 }
 
-// Taps whatever is at a point of the window.
-pub fn tap_at(tab: BrowserTab, x: F64, y: F64) {
-  tab.finger_down(css("main"), x, y)
-  tab.finger_up()
+pub type Pointer = finger | mouse
+
+// Presses whatever is at a point of the window.
+pub fn Pointer.down(self, tab: BrowserTab, spot: Point) {
+  front = css(if tab.count(css("dialog")) > 0 { "dialog" } else { "main" })
+  box = tab.bounding_box(front)
+  match self {
+    :finger => tab.finger_down(front, spot.x - box.x, spot.y - box.y)
+    :mouse => {
+      tab.point_at(front, spot.x - box.x, spot.y - box.y)
+      tab.pointer_down()
+    }
+  }
+}
+
+pub fn Pointer.press(self, tab: BrowserTab, spot: Point, time: Duration) {
+  @down(tab, spot)
+  wait(time)
+  if self == :finger { tab.finger_up() } else { tab.pointer_up() }
+}
+
+pub fn middle_of(box: BoundingBox) -> Point {
+  Point(box.x + box.width / 2.0, box.y + box.height / 2.0)
 }
 
 // Starts a ride, and waits until the bicycle is about to move.
@@ -77,11 +97,13 @@ pub fn obey_cue(tab: BrowserTab, tenths: Int) {
   }
 }
 
-// Steers for the middle until the poster is up.
+// Steers for the middle until the poster is up, and waits out the second in which it takes no
+// press.
 pub fn fall_off(tab: BrowserTab) {
   tab.key_down("left")
   expect becomes_true(15s, () => tab.is_visible("Ride again"))
   tab.key_up("left")
+  wait(1s)
 }
 
 // Rides hands off, up to the start of the tumble.

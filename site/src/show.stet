@@ -18,6 +18,7 @@ const longest_frame_ms = 100.0
 pub var phase = Phase.waiting
 pub var act = Act(venue.requested_ring(), show: venue.requested_show())
 var has_raised_record = false
+var has_poster_dried = false
 
 // The act whose poster was last closed. It's kept until the next ride, in case that was a slip.
 var retired_act: Act? = none
@@ -27,6 +28,9 @@ pub live record = records.of(@chosen)
 pub live ring_number = @act.ride.ring.number
 pub live has_poster = @retired_act is not none
 pub live is_under_way = @phase is :poised | :riding
+
+// A poster is wet for a second after a ride's end opens it, and takes no press that begins then.
+pub live is_poster_wet = @phase == :frozen and not @has_poster_dried
 
 // Another tab may have gone further since this ride raised the record.
 pub live is_new_record = @has_raised_record and @act.ride.tally() >= @record
@@ -45,6 +49,7 @@ pub fn start(number: RingNumber) {
   @act = Act(number, show: @chosen)
   @retired_act = none
   @has_raised_record = false
+  @has_poster_dried = false
   @phase = :poised
 }
 
@@ -63,6 +68,7 @@ pub fn leave_ring() {
 
 pub fn return_to_poster() {
   @act = @retired_act.take() else panic("no poster has been closed")
+  @has_poster_dried = true
   @phase = :frozen
 }
 
@@ -79,6 +85,13 @@ task count_in {
 
   await sleep(1s)
   @phase = :riding
+}
+
+task dry_poster {
+  run while @is_poster_wet
+
+  await sleep(1s)
+  @has_poster_dried = true
 }
 
 task perform {
