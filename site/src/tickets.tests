@@ -1,6 +1,10 @@
 import test_tabs { css, wait }
 import ./band { Speaker }
-import ./helpers { Silence, fall_off, open_show, set_off, text_of }
+import ./helpers {
+  Pointer, Silence, coast_to_tumble, fall_off, open_phone, open_show, set_off,
+  shows_coasting_poster, text_of, wait_for_poster,
+}
+import ./point { Point }
 
 with test_tabs, Speaker = Silence {}
 
@@ -77,4 +81,25 @@ test "the chosen show outlasts the understudy's starting over" {
   tab = open_show(address: "/?ring=412&show=gala")
   wait(55s)
   expect text_of(tab, "#show, #acrobats, #record") == "Gala | 0 | 0"
+}
+
+test "a double tap on the poster's Change show keeps the poster, and a later tap on Out rides" {
+  set_time_limit(120s)
+  tab = open_phone(375, 667)
+  coast_to_tumble(tab)
+  wait_for_poster(tab)
+  wait(2s)
+  spot = Point(324.0, 567.0)
+  Pointer.finger.press(tab, spot, 0ms)
+  wait(120ms)
+  Pointer.finger.press(tab, spot, 0ms)
+  expect tab.is_visible("See poster")
+  tab.tap("See poster")
+  expect shows_coasting_poster(tab)
+
+  wait(1s)
+  Pointer.finger.press(tab, spot, 0ms)
+  wait(1s)
+  Pointer.finger.down(tab, spot)
+  expect text_of(tab, ".held, .cue") == "Ready… | Out"
 }
