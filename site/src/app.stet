@@ -9,7 +9,7 @@ import ./handlebars { Handlebars }
 import ./pictures { Picture }
 import ./presses
 import ./show
-import ./tickets { Tickets }
+import ./tickets { ChangeShow, Tickets }
 import ./toolbar { Toolbar }
 
 with Speaker = WebAudio {}
@@ -81,6 +81,6 @@ view Intermission() {
     <h2>"Intermission"</h2>
     <p>"Nobody move."</p>
     <button class="primary" autofocus on.click={show.resume()}>"On with the show"</button>
-    <button on.click={show.leave_ring()}>"Change show"</button>
+    <ChangeShow/>
   </section>
 }

@@ -7,6 +7,7 @@ import ./band
 import ./billing
 import ./records
 import ./show
+import ./tickets { ChangeShow }
 import ./venue
 
 live stage_name = storage.slot("stage-name", "", shows_notice: false)
@@ -55,7 +56,7 @@ pub view Finale() {
         "Ride again"
       </button>
       <button on.click={show.start(venue.other_than(show.ring_number))}>"Try a new ring"</button>
-      <button on.click={show.leave_ring()}>"Change show"</button>
+      <ChangeShow/>
       <button on.click={@notice = await save_poster()}>"Save poster"</button>
       <button on.click={@notice = await copy_link()}>"Copy link to this ring"</button>
       <p role="status">

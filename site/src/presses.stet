@@ -2,6 +2,19 @@
 import browser
 import ./show
 
+// How far off a button, in pixels, the second half of a double tap may land.
+const fingertip = 20.0
+
+// A part of the window, in pixels.
+data Place { left: F64, top: F64, width: F64, height: F64 }
+
+fn Place.is_under(self, x: F64, y: F64) -> Bool {
+  -fingertip <= x - @left <= @width + fingertip and -fingertip <= y - @top <= @height + fingertip
+}
+
+// Where a button was, that has just given way to the first screen.
+var vacated: Place? = none
+
 // The pointers that are down, and whose presses count.
 var heeded = Set<Int>()
 
@@ -11,7 +24,7 @@ var is_latest_heeded = true
 // Hears each press on its way down to a control, so that no control has to check for itself.
 pub fn screen(page: HTMLElement) {
   page.on_pointerdown(event => {
-    @is_latest_heeded = not show.is_poster_wet
+    @is_latest_heeded = not is_stray(event.client_x, event.client_y)
     if @is_latest_heeded { @heeded.add(event.pointer_id) } else { event.stop_propagation() }
   }, capture: true)
 
@@ -21,6 +34,25 @@ pub fn screen(page: HTMLElement) {
   // A mousedown would move the focus, and a click with no count comes from a key.
   page.on_mousedown(event => drop_unless_heeded(event), capture: true)
   page.on_click(event => if event.detail > 0 { drop_unless_heeded(event) }, capture: true)
+}
+
+// Whether a press that begins now, at this point, was meant for the screen before.
+fn is_stray(x: F64, y: F64) -> Bool {
+  match show.phase {
+    :frozen => show.is_poster_wet
+    :waiting => @vacated?.is_under(x, y) else false
+    :poised | :riding | :paused | :ending => false
+  }
+}
+
+// Has the first screen ignore presses, for a moment, where the button that was clicked has been.
+pub action vacate(click: PointerEvent) {
+  restart if running
+
+  (left, top) = (click.client_x - click.x, click.client_y - click.y)
+  @vacated = Place { left, top, width: click.width, height: click.height }
+  await sleep(500ms)
+  @vacated = none
 }
 
 fn lift(pointer: Int) -> Bool { @heeded.swap_remove(pointer) }

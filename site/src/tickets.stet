@@ -1,5 +1,6 @@
-// The choice of show on the first screen.
+// The choice of show on the first screen, and the way back to it.
 import ./playbill { Show }
+import ./presses
 import ./show
 
 table pitch(offered: Show) -> Str {
@@ -23,4 +24,13 @@ pub view Tickets() {
       </button>
     }
   </div>
+}
+
+pub view ChangeShow() {
+  fn leave(click: PointerEvent) {
+    presses.vacate(click)
+    show.leave_ring()
+  }
+
+  <button on.click={leave(event)}>"Change show"</button>
 }

@@ -130,17 +130,20 @@ test "whatever takes the place of either Change show heeds no press there for ha
   untouched = read_choices(tab)
   for (width, height) in [(375, 667), (360, 640), (568, 320), (800, 360)] {
     tab.resize(width, height)
-    for (across, down, drift) in [(0.05, 0.1, -8.0), (0.5, 0.5, 0.0), (0.9, 0.9, 8.0)] {
+
+    // Under test, `bounding_box` can be out by half a line, so only the drift crosses the edges.
+    for (across, down, drift) in [(0.05, 0.3, -16.0), (0.5, 0.5, 0.0), (0.9, 0.7, 16.0)] {
       exit.reach(tab)
       box = tab.bounding_box("Change show")
       spot = Point(box.x + across * box.width, box.y + down * box.height)
       pointer.press(tab, spot, 0ms)
+      expect read_choices(tab) == untouched
 
       // The last of these begins just inside the half second, and ends after it.
       for (gap, time) in [(120ms, 0ms), (360ms, 100ms)] {
         wait(gap)
         pointer.press(tab, spot.plus(Point(drift, drift)), time)
-        expect (width, spot, read_choices(tab)) == (width, spot, untouched)
+        expect read_choices(tab) == untouched
       }
 
       wait(1s)
