@@ -91,6 +91,20 @@ test "the gauge keeps off the steering buttons on a small phone that's on its si
   expect not tab.bounding_box(css(".track")).overlaps(tab.bounding_box("Swing out"))
 }
 
+test "a ride fits a small phone on its side, under its address bar" {
+  set_time_limit(120s)
+  (width, height) = each((740, 280), (568, 260))
+  tab = open_show(address: each("/?ring=412", "/?ring=412&show=gala"))
+  tab.resize(width, height)
+  set_off(tab)
+  expect becomes_true(15s, () => text_of(tab, "#humps") == "14")
+  expect tab.attribute(css(".wobble"), "aria-valuenow") == "51"
+  expect text_of(tab, ".cue") == "Swing out! →"
+  for part in ["main", ".picture", ".tube", ".cue", ".track", ".needle", ".lever", "dd"] {
+    expect (part, is_on_screen(tab, css(part), width, height)) == (part, true)
+  }
+}
+
 // These run from a folded or split phone to a laptop, and lie on both sides of each change of
 // layout.
 const widths = [280, 320, 400, 568, 699, 700, 1280]
