@@ -110,6 +110,9 @@ test "a ride fits a small phone on its side, under its address bar" {
 const widths = [280, 320, 400, 568, 699, 700, 1280]
 const heights = [320, 400, 520, 521, 800]
 
+// From 568 wide, the game fits these too.
+const low_heights = [260, 290, 319]
+
 // The parts are all on the screen, and none lies over another or spills out of its box.
 fn is_laid_out(tab: BrowserTab, parts: Str, width: Int, height: Int) -> Bool {
   boxes = tab.bounding_boxes(css(parts))
@@ -122,9 +125,10 @@ fn is_laid_out(tab: BrowserTab, parts: Str, width: Int, height: Int) -> Bool {
 fn bad_windows(tab: BrowserTab, parts: Str, picture: Str) -> List<(Int, Int)> {
   var bad = List<(Int, Int)>()
   for width in widths {
-    for height in heights {
+    for height in if width >= 568 { low_heights[..] + heights[..] } else { copy heights[..] } {
       tab.resize(width, height)
       is_good = is_laid_out(tab, parts, width, height)
+        and is_on_screen(tab, css("main, button"), width, height)
         and tab.is_visible(css(picture))
         and tab.bounding_boxes(css(picture)).all(box => min(box.width, box.height) >= 100.0)
       if not is_good { bad.push((width, height)) }
@@ -136,7 +140,11 @@ fn bad_windows(tab: BrowserTab, parts: Str, picture: Str) -> List<(Int, Int)> {
 
 test "every part of the show has room of its own, in a window of any shape" {
   set_time_limit(4m)
-  tab = open_show(address: each("/?ring=1", "/?ring=8888&show=gala"))
+
+  // A touch screen has taller buttons.
+  tab = if each(false, true) { open_phone(400, 400) } else { open_show() }
+  tab.visit(each("/?ring=1", "/?ring=8888&show=gala"))
+  tab.set_frame_rate(10)
   welcome = bad_windows(tab, ".tickets button, .placard > *, .lever", ".side-view")
 
   // This brings up the longest cue.
