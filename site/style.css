@@ -334,6 +334,37 @@ main:has(.tickets) {
   .box-office { min-width: 0 }
 }
 
+/* Under its address bar, a small phone on its side has less still. */
+@media (width >= 568px) and (height < 320px) {
+  main { min-height: 260px }
+  .lever { padding-block: 0 }
+  .gauge { gap: 4px; padding-block: 3px 7px }
+  .cue { font-size: 16px }
+  .track { height: 18px }
+  .needle { width: 18px }
+  .curtain { padding-bottom: 0.4em }
+  .scoreboard { font-size: 9px }
+  .scoreboard dd { font-size: 18px }
+  .tube { height: 14px }
+  .tickets button { min-height: 0; padding-block: 2px }
+  .tickets button:last-child { flex: 1.8 }
+  .placard button { min-height: 30px; margin-top: 2px; padding-block: 0 }
+  .tickets + .placard { min-width: min(320px, 100%); padding-block: 3px; font-size: 11px; line-height: 1.2 }
+  .finale { padding-block: 4px }
+}
+
+/* The shows then need the whole width, so the welcome moves down over the scoreboard. */
+@media (width >= 700px) and (height < 320px) {
+  main:has(.tickets) { grid-template-areas: "billing billing" "tickets tickets" "side ring" "bars score" }
+  .tickets + .placard { grid-row: ring / score }
+}
+
+/* The smallest window has no room for a touch screen's taller buttons and larger type. */
+@media (width < 360px) and (height < 360px) {
+  .tickets + .placard button { min-height: 30px }
+  .finale label { font-size: 12px }
+}
+
 @media (orientation: portrait), (height <= 520px) {
   .box-office { grid-template-columns: repeat(auto-fit, minmax(max(100px, 40%), 1fr)); gap: min(8px, 1.2vh) }
   .box-office > :not(button), .box-office > .primary { grid-column: 1 / -1 }
