@@ -1,6 +1,7 @@
 #!/usr/bin/env node
 // Listens to the band, in a browser that allows no sound until a finger has lifted or a key is hit.
 import assert from "node:assert/strict"
+import { setTimeout as sleep } from "node:timers/promises"
 import { withChromium } from "./chromium.mjs"
 
 // Runs in the page. It meters all that reaches the speaker, and notes the hump of each sound.
@@ -11,10 +12,19 @@ function eavesdrop() {
     constructor() {
       super()
       band.context = this
-      const meter = new AnalyserNode(this, { fftSize: 8192 })
-      meter.connect(this.destination)
-      Object.defineProperty(this, "destination", { value: meter })
-      const samples = new Float32Array(meter.fftSize)
+      const speaker = new GainNode(this)
+      speaker.connect(this.destination)
+      Object.defineProperty(this, "destination", { value: speaker })
+
+      // A meter remembers its last samples for as long as the sound is stopped.
+      let meter
+      band.forget = () => {
+        meter = speaker.connect(new AnalyserNode(this, { fftSize: 8192 }))
+        band.peak = 0
+      }
+
+      band.forget()
+      const samples = new Float32Array(8192)
       setInterval(() => {
         meter.getFloatTimeDomainData(samples)
         band.peak = Math.max(band.peak, ...samples)
@@ -35,6 +45,19 @@ function eavesdrop() {
 const inButton = { x: 50, y: 600 }
 const touch = (phone, type, ...touchPoints) =>
   phone.send("Input.dispatchTouchEvent", { type, touchPoints })
+
+async function tap(phone, selector) {
+  const measure = it => document.querySelector(it).getBoundingClientRect().toJSON()
+  const box = await phone.run(measure, selector)
+  await touch(phone, "touchStart", { x: box.x + box.width / 2, y: box.y + box.height / 2 })
+  await touch(phone, "touchEnd")
+}
+
+async function pressLeft(phone) {
+  const key = { key: "ArrowLeft", code: "ArrowLeft", windowsVirtualKeyCode: 37 }
+  await phone.send("Input.dispatchKeyEvent", { type: "keyDown", ...key })
+  await phone.send("Input.dispatchKeyEvent", { type: "keyUp", ...key })
+}
 
 // Listens to the next three humps of a ride that's far out of step.
 async function expectClunksAtTheirHumps(phone) {
@@ -57,11 +80,48 @@ async function holdInFromTheStart(phone) {
   assert.ok(peak < 0.6, `the missed sounds played together, and peaked at ${peak}`)
 }
 
+const soundsFromTheFirstHump = begin => async phone => {
+  await begin(phone)
+  await phone.until(() => humps() >= 3 && band.peak > 0)
+  const heardAt = await phone.run(() => band.sounds.map(it => it.hump))
+  assert.deepEqual([...new Set(heardAt)].slice(0, 2), [1, 2])
+}
+
+// The browser stops the sound in the middle of a beat, as a phone call would, and the ride goes on
+// for a while. It's then paused, so whatever is heard as the sound comes back is late.
+const playsNothingLate = comeBack => async phone => {
+  await tap(phone, ".primary")
+  await phone.until(() => band.sounds.length > 0 && band.context.suspend().then(() => true))
+  await phone.until(() => humps() >= 6)
+  await phone.run(() => document.querySelector("[aria-label=Pause]").click())
+  await phone.run(() => band.forget())
+
+  await comeBack(phone)
+  await phone.until(() => band.context.state === "running")
+  await sleep(1000)
+  assert.equal(await phone.run(() => band.peak), 0, "a sound was played after its moment")
+
+  await tap(phone, ".primary")
+  await expectClunksAtTheirHumps(phone)
+}
+
+const checks = {
+  "holding In from the start": holdInFromTheStart,
+  "starting by Ride!": soundsFromTheFirstHump(phone => tap(phone, ".primary")),
+  "starting by a key": soundsFromTheFirstHump(pressLeft),
+  "sound back by itself": playsNothingLate(phone => phone.run(() => band.context.resume())),
+  "sound back at a tap": playsNothingLate(phone => tap(phone, ".gauge")),
+  "sound back at a key": playsNothingLate(pressLeft),
+}
+
 await withChromium(async open => {
-  for (const check of [holdInFromTheStart]) {
-    console.log(check.name)
+  for (const [title, check] of Object.entries(checks)) {
     const phone = await open("/?ring=412", 390, 664, eavesdrop)
-    await check(phone)
+    await check(phone).catch(error => {
+      console.error(`${title}: ${error.message}`)
+      process.exitCode = 1
+    })
+
     await phone.close()
   }
 })
