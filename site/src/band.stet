@@ -5,6 +5,9 @@ import ./score { Note, Voice }
 
 var audio: AudioContext? = none
 
+// Every note reaches the speaker through this.
+var outlet: GainNode? = none
+
 live wants_sound = storage.slot("sound", true, shows_notice: false)
 
 pub live is_on = @wants_sound.value
@@ -33,6 +36,34 @@ fn open_audio() {
   if @audio is none and window.supports("AudioContext") { @audio = AudioContext() }
 }
 
+// A browser may withhold sound until a finger has lifted, or stop it for a phone call.
+task follow_browser {
+  run while @audio is not none
+
+  context = @audio else return
+  document.on_pointerup(_ => ask_for_sound(context), capture: true)
+  document.on_keydown(_ => ask_for_sound(context), capture: true)
+
+  // The context's clock stops with the sound, so the notes that were cut short would come back
+  // late. They go with the old outlet.
+  loop {
+    fresh = GainNode(context)
+    fresh.connect(context.destination)
+    @outlet = fresh
+    _ = await context.next_statechange()
+    fresh.disconnect()
+  }
+}
+
+// A refusal does no harm, since the next press or note asks again.
+action ask_for_sound(context: AudioContext) {
+  overlap if running
+
+  if context.state != :running {
+    await context.resume() catch _ {}
+  }
+}
+
 table waveform(voice: Voice) -> OscillatorType {
   :calliope => :triangle
   :brass    => :sawtooth
@@ -41,6 +72,12 @@ table waveform(voice: Voice) -> OscillatorType {
 
 fn synthesize(note: Note) {
   context = @audio else return
+  speaker = @outlet else return
+  if context.state != :running {
+    ask_for_sound(context)
+    return
+  }
+
   start = context.current_time + note.delay
   end = start + note.length
 
@@ -54,7 +91,7 @@ fn synthesize(note: Note) {
   envelope.gain.set_value_at_time(note.volume, start)
   envelope.gain.exponential_ramp_to_value_at_time(0.002, end)
   tone.connect(envelope)
-  envelope.connect(context.destination)
+  envelope.connect(speaker)
   tone.start(start)
   tone.stop(end)
 }

@@ -6,7 +6,7 @@ import { withChromium } from "./chromium.mjs"
 
 // Runs in the page. It meters all that reaches the speaker, and notes the hump of each sound.
 function eavesdrop() {
-  const band = (window.band = { context: null, peak: 0, sounds: [] })
+  const band = (window.band = { context: null, peak: 0, sounds: [], isOnCall: false })
   window.humps = () => Number(document.querySelector("#humps").textContent)
   window.AudioContext = class extends AudioContext {
     constructor() {
@@ -29,6 +29,11 @@ function eavesdrop() {
         meter.getFloatTimeDomainData(samples)
         band.peak = Math.max(band.peak, ...samples)
       }, 20)
+    }
+
+    resume() {
+      if (band.isOnCall) return Promise.reject(new DOMException("busy", "InvalidStateError"))
+      return super.resume()
     }
   }
 
@@ -91,10 +96,18 @@ const soundsFromTheFirstHump = begin => async phone => {
 // for a while. It's then paused, so whatever is heard as the sound comes back is late.
 const playsNothingLate = comeBack => async phone => {
   await tap(phone, ".primary")
-  await phone.until(() => band.sounds.length > 0 && band.context.suspend().then(() => true))
+  await phone.until(() => band.sounds.length > 0)
+  await phone.run(() => {
+    band.isOnCall = true
+    return band.context.suspend()
+  })
+
   await phone.until(() => humps() >= 6)
-  await phone.run(() => document.querySelector("[aria-label=Pause]").click())
-  await phone.run(() => band.forget())
+  await phone.run(() => {
+    document.querySelector("[aria-label=Pause]").click()
+    band.isOnCall = false
+    band.forget()
+  })
 
   await comeBack(phone)
   await phone.until(() => band.context.state === "running")
