@@ -24,7 +24,7 @@ var is_latest_heeded = true
 // Hears each press on its way down to a control, so that no control has to check for itself.
 pub fn screen(page: HTMLElement) {
   page.on_pointerdown(event => {
-    @is_latest_heeded = not is_stray(event.client_x, event.client_y)
+    @is_latest_heeded = not is_stray(event)
     if @is_latest_heeded { @heeded.add(event.pointer_id) } else { event.stop_propagation() }
   }, capture: true)
 
@@ -36,11 +36,11 @@ pub fn screen(page: HTMLElement) {
   page.on_click(event => if event.detail > 0 { drop_unless_heeded(event) }, capture: true)
 }
 
-// Whether a press that begins now, at this point, was meant for the screen before.
-fn is_stray(x: F64, y: F64) -> Bool {
+// Whether a press that's just beginning was meant for the screen before.
+fn is_stray(press: MouseEvent) -> Bool {
   match show.phase {
     :frozen => show.is_poster_wet
-    :waiting => @vacated?.is_under(x, y) else false
+    :waiting => @vacated is some(place) and place.is_under(press.client_x, press.client_y)
     :poised | :riding | :paused | :ending => false
   }
 }
