@@ -8,6 +8,12 @@ import { withChromium } from "./chromium.mjs"
 function takeOver() {
   HTMLCanvasElement.prototype.getContext = () => null
   delete window.AudioContext
+
+  // An entrance that has ended can't be found, so each is held at its start.
+  const still = new CSSStyleSheet()
+  still.replaceSync("h1 { animation-play-state: paused !important }")
+  document.adoptedStyleSheets.push(still)
+
   let [now, frames] = [0, []]
   window.requestAnimationFrame = callback => frames.push(callback)
   window.nextFrame = () => {
@@ -38,7 +44,7 @@ async function rideTo(acrobats) {
   return [".herald", "h1", ".boast"].map(read)
 }
 
-// Runs in the page, and lists what's wrong with the billing.
+// Runs in the page, and lists what's wrong with the billing, or with the room that it leaves.
 function findFaults() {
   const pen = new OffscreenCanvas(1, 1).getContext("2d")
 
@@ -46,18 +52,22 @@ function findFaults() {
   function inkOf(piece) {
     const style = getComputedStyle(piece)
     pen.font = `${style.fontStyle} ${style.fontWeight} ${style.fontSize} ${style.fontFamily}`
-    const isUpper = style.textTransform === "uppercase"
-    const letters = pen.measureText(isUpper ? piece.textContent.toUpperCase() : piece.textContent)
     const shadow = style.textShadow === "none" ? 0 : 0.065 * parseFloat(style.fontSize)
+    const ink = { left: Infinity, right: -Infinity, top: Infinity, bottom: -Infinity }
     const range = new Range()
-    range.selectNodeContents(piece)
-    const { left, right, top, bottom } = range.getBoundingClientRect()
-    return {
-      left,
-      right: right + shadow,
-      top: top + letters.fontBoundingBoxAscent - letters.actualBoundingBoxAscent,
-      bottom: bottom - letters.fontBoundingBoxDescent + letters.actualBoundingBoxDescent + shadow,
+    for (const { 0: letter, index } of piece.textContent.matchAll(/\S/g)) {
+      range.setStart(piece.firstChild, index)
+      range.setEnd(piece.firstChild, index + 1)
+      const box = range.getBoundingClientRect()
+      const size = pen.measureText(style.textTransform === "none" ? letter : letter.toUpperCase())
+      const baseline = box.top + size.fontBoundingBoxAscent
+      ink.left = Math.min(ink.left, box.left)
+      ink.right = Math.max(ink.right, box.right + shadow)
+      ink.top = Math.min(ink.top, baseline - size.actualBoundingBoxAscent)
+      ink.bottom = Math.max(ink.bottom, baseline + size.actualBoundingBoxDescent + shadow)
     }
+
+    return ink
   }
 
   // Letters are measured to the nearest pixel.
@@ -65,21 +75,52 @@ function findFaults() {
     inner.left > outer.left - 1 && inner.right < outer.right + 1
     && inner.top > outer.top - 1 && inner.bottom < outer.bottom + 1
 
+  const boxOf = selector => document.querySelector(selector).getBoundingClientRect()
   const faults = []
-  for (const animation of document.getAnimations()) animation.finish()
-  const billing = document.querySelector(".billing")
+
+  // The headline makes an entrance, which is kept so that each window can see it halfway through.
+  const headline = document.querySelector("h1")
+  headline.entrance ??= headline.getAnimations()[0]
+  headline.entrance.currentTime = 150
+  const entering = boxOf("h1")
+  headline.entrance.finish()
+  if (!holds(boxOf("h1"), entering)) faults.push("the headline spreads out as it enters")
+
+  // A third line would make the stage jump.
+  const lineHeight = parseFloat(getComputedStyle(headline).lineHeight)
+  if (boxOf("h1").height > 2.5 * lineHeight) faults.push("the headline takes three lines")
+
   let above = -Infinity
-  for (const piece of [...billing.children].filter(it => it.checkVisibility())) {
+  for (const piece of document.querySelectorAll(".billing > *")) {
+    if (!piece.checkVisibility()) continue
     const ink = inkOf(piece)
-    if (!holds(billing.getBoundingClientRect(), ink)) faults.push(`"${piece.textContent}" is cut off`)
+    if (!holds(boxOf(".billing"), ink)) faults.push(`"${piece.textContent}" is cut off`)
     if (ink.top <= above) faults.push(`"${piece.textContent}" touches the piece above`)
     above = ink.bottom
   }
+
+  const view = { left: 0, top: 0, right: visualViewport.width, bottom: visualViewport.height }
+  for (const part of ["main", ".billing", ".handlebars", ".scoreboard"]) {
+    if (!holds(view, boxOf(part))) faults.push(`${part} is out of view`)
+  }
+
+  // The welcome covers the ring view.
+  const picture = boxOf(document.querySelector(".placard") ? ".side-view" : ".ring-view")
+  if (boxOf(".side-view").top < above || picture.height < 50) faults.push("a picture has no room")
 
   return faults
 }
 
 const boast = "The printer has run out of adjectives, and fled"
+
+// Phones either way up, the smallest windows that the game fits, and both sides of each change of
+// layout.
+const windows = [
+  [280, 320], [280, 520], [280, 521], [280, 653], [320, 568], [344, 882], [360, 640], [390, 844],
+  [412, 915], [520, 521], [568, 260], [568, 300], [568, 320], [699, 520], [700, 260], [700, 521],
+  [740, 280], [768, 1024], [844, 390], [1280, 800],
+]
+
 const faults = []
 
 async function lookIn(phone, windows) {
@@ -103,6 +144,14 @@ await withChromium(async open => {
   )
 
   await lookIn(phone, [[390, 844]])
+
+  // This is one of the few rings in which the gauge alone gets a rider that far.
+  const tall = await open("/?ring=482", 390, 844, takeOver)
+  await lookIn(tall, windows)
+  for (let acrobats = 0; acrobats <= 99; acrobats++) {
+    await tall.run(rideTo, acrobats)
+    await lookIn(tall, windows)
+  }
 })
 
-assert.ok(faults.length === 0, `${faults.length} faults, from:\n${faults.slice(0, 20).join("\n")}`)
+assert.ok(faults.length === 0, `${faults.length} faults, from:\n${faults.slice(0, 12).join("\n")}`)
