@@ -54,10 +54,10 @@ button:focus-visible { outline: 3px solid var(--gold); outline-offset: 2px }
 .billing { grid-area: billing; overflow: clip; line-height: 1.15; text-align: center }
 .herald { font-size: clamp(10px, 1.1vw, 18px); font-weight: bold; letter-spacing: 0.18em; text-transform: uppercase }
 .herald::before, .herald::after { content: "★"; margin: 0 0.8em; color: var(--red) }
-.boast { font-size: clamp(12px, 1.4vw, 22px); font-style: italic }
+.boast { margin-top: 2px; font-size: clamp(12px, 1.4vw, 22px); font-style: italic }
 
 h1 {
-  margin-bottom: 0.06em;
+  margin: 0 0.07em 0.06em;
   color: var(--red);
   font-size: min(3.7vw, 7vh);
   font-weight: 900;
@@ -67,7 +67,7 @@ h1 {
 }
 
 @keyframes stamp {
-  from { opacity: 0; scale: 1.4 }
+  from { opacity: 0; scale: 0.7 }
 }
 
 @media (prefers-reduced-motion: no-preference) {
@@ -255,8 +255,9 @@ main:has(.tickets) {
     grid-template-rows: auto minmax(0, 1fr) auto minmax(24dvh, auto) auto;
   }
 
-  /* Two lines are kept for every headline, so that the stage doesn't jump. */
-  h1 { display: grid; align-content: center; height: 2.2em; font-size: min(6.4vw, 4vh) }
+  /* Two lines are kept for every headline, so that the stage doesn't jump. The longest line is
+     15em, and a wider typeface gets a third. */
+  h1 { display: grid; align-content: center; min-height: 2.2em; font-size: min((100vw - 28px) / 15, 4vh) }
   .herald { letter-spacing: 0.04em }
   .scoreboard dl { display: grid; grid-template-columns: 1fr 1fr; gap: 12px 4px }
 
@@ -284,7 +285,7 @@ main:has(.tickets) {
 }
 
 @media (height <= 600px) and (width < 700px) {
-  main:has(.tickets) h1 { height: auto; font-size: min(3.7vw, 7vh) }
+  main:has(.tickets) h1 { min-height: 0; font-size: min(3.7vw, 7vh) }
   .tickets + .placard { padding-block: 4px; font-size: 11px; line-height: 1.25 }
   .tickets + .placard button { margin-top: 2px; padding-block: 0.25em }
 }

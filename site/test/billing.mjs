@@ -30,8 +30,9 @@ async function rideTo(acrobats) {
     document.querySelector("main").dispatchEvent(new KeyboardEvent(type, { code, bubbles: true }))
 
   document.querySelector(".placard .primary")?.click()
-  await nextFrame()
-  while (read(".cue") === "Ready…") await new Promise(resolve => setTimeout(resolve, 20))
+  do await new Promise(resolve => setTimeout(resolve, 20))
+  while (read(".cue") === "Ready…")
+
   while (Number(read("#acrobats")) < acrobats) {
     const cue = read(".cue")
     if (cue === "Timber!") throw new Error(`fell under ${read("#acrobats")} acrobats`)
@@ -118,7 +119,7 @@ const boast = "The printer has run out of adjectives, and fled"
 const windows = [
   [280, 320], [280, 520], [280, 521], [280, 653], [320, 568], [344, 882], [360, 640], [390, 844],
   [412, 915], [520, 521], [568, 260], [568, 300], [568, 320], [699, 520], [700, 260], [700, 521],
-  [740, 280], [768, 1024], [844, 390], [1280, 800],
+  [700, 844], [740, 280], [740, 701], [768, 1024], [844, 390], [1280, 800],
 ]
 
 const faults = []

@@ -62,8 +62,9 @@ async function openPhone(sendToBrowser, url, width, height, prepare) {
     }
   }
 
+  const screen = { deviceScaleFactor: 1, mobile: true }
   const resize = (width, height) =>
-    send("Emulation.setDeviceMetricsOverride", { width, height, deviceScaleFactor: 1, mobile: true })
+    send("Emulation.setDeviceMetricsOverride", { width, height, ...screen })
 
   await resize(width, height)
   await send("Emulation.setTouchEmulationEnabled", { enabled: true })
