@@ -57,7 +57,7 @@ view Welcome() {
   }
 
   <Tickets/>
-  <section class="placard">
+  <section class="placard welcome">
     <h2>"Ladies and gentlemen!"</h2>
     <p>
       "A square wheel glides when each hump is just as long as its side. "
