@@ -1,8 +1,7 @@
 // Steps and readings that the page tests share.
-import test_tabs { BoundingBox, BrowserTab, becomes_true, css, open_blank_tab, open_tab, wait }
+import test_tabs { BrowserTab, becomes_true, css, open_blank_tab, open_tab, wait }
 import ./act { Act }
 import ./band { Speaker }
-import ./point { Point }
 import ./ride { Ride, Steer }
 import ./score { Note }
 
@@ -28,31 +27,6 @@ pub fn open_phone(width: Int, height: Int) -> BrowserTab {
   tab.visit("/?ring=412")
   tab.set_frame_rate(10)
   tab
-}
-
-pub type Pointer = finger | mouse
-
-// Presses whatever is at a point of the window.
-pub fn Pointer.down(self, tab: BrowserTab, spot: Point) {
-  front = css(if tab.count(css("dialog")) > 0 { "dialog" } else { "main" })
-  box = tab.bounding_box(front)
-  match self {
-    :finger => tab.finger_down(front, spot.x - box.x, spot.y - box.y)
-    :mouse => {
-      tab.point_at(front, spot.x - box.x, spot.y - box.y)
-      tab.pointer_down()
-    }
-  }
-}
-
-pub fn Pointer.press(self, tab: BrowserTab, spot: Point, time: Duration) {
-  @down(tab, spot)
-  wait(time)
-  if self == :finger { tab.finger_up() } else { tab.pointer_up() }
-}
-
-pub fn middle_of(box: BoundingBox) -> Point {
-  Point(box.x + box.width / 2.0, box.y + box.height / 2.0)
 }
 
 // Starts a ride, and waits until the bicycle is about to move.
