@@ -71,8 +71,3 @@ pub fn Wording.read_aloud(self) -> Text {
 fn stopped(words: Str) -> Text {
   if words.ends_with("!") { words } else { "{words}." }
 }
-
-test "no two towers share a headline" {
-  expect Set.of(List.filled_by(50, acrobats => for_tower(acrobats).headline)).size == 50
-  expect for_tower(11).headline == "Infinity Outnumbered 2 to 1!!!"
-}

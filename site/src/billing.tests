@@ -1,6 +1,11 @@
 import ./act { Act }
 import ./steering
 
+test "no two towers share a headline" {
+  expect Set.of(List.filled_by(50, acrobats => for_tower(acrobats).headline)).size == 50
+  expect for_tower(11).headline == "Infinity Outnumbered 2 to 1!!!"
+}
+
 test "the poster bills the tower that was reached" {
   var act = Act(12)
   while act.ride.humps < 70 { act.advance(100.0, :understudy) }

@@ -1,4 +1,4 @@
-import test_tabs { css, wait }
+import test_tabs { becomes_true, css, wait }
 import ./band { Speaker }
 import ./helpers { Silence, needle, open_show, set_off, text_of }
 
@@ -33,6 +33,42 @@ test "each button swings the way that it says" {
   tab.pointer_down()
   wait(2s)
   expect needle(tab) == end
+}
+
+test "the latest key steers, and the earlier one takes over when it's let go" {
+  tab = open_show()
+  set_off(tab)
+  tab.key_down("left")
+  tab.key_down("right")
+  expect text_of(tab, ".held") == "Out"
+  tab.key_up("right")
+  expect text_of(tab, ".held") == "In"
+  tab.key_up("left")
+  expect text_of(tab, ".held") == ""
+}
+
+test "a finger steers until it lifts, even off the button, or is interrupted" {
+  tab = open_show()
+  set_off(tab)
+  tab.finger_down("Swing out", 20.0, 20.0)
+  tab.finger_move("Swing out", 20.0, -200.0)
+  wait(2s)
+  expect needle(tab) > 75.0
+  if each(true, false) { tab.finger_up() } else { tab.cancel_touch() }
+  expect tab.count(css(".held")) == 0
+}
+
+test "a button that is held until the poster covers it doesn't steer the next ride" {
+  tab = open_show()
+  set_off(tab)
+  is_finger = each(true, false)
+  tab.hover("Swing in")
+  if is_finger { tab.finger_down("Swing in", 20.0, 20.0) } else { tab.pointer_down() }
+  expect becomes_true(15s, () => tab.is_visible("Ride again"))
+  if is_finger { tab.finger_up() } else { tab.pointer_up() }
+  wait(1s)
+  tab.click("Ride again")
+  expect text_of(tab, ".cue") == "Ready…" and tab.count(css(".held")) == 0
 }
 
 test "a shortcut of the browser's doesn't grab the handlebars" {

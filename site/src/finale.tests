@@ -1,4 +1,4 @@
-import test_tabs { BrowserTab, becomes_true, css, wait }
+import test_tabs { BrowserTab, css, wait }
 import ./art/ink
 import ./band { Speaker }
 import ./helpers { Silence, fall_off, ink_at, open_show, set_off, text_of }
@@ -48,17 +48,36 @@ test "riding again starts afresh, and the next poster is already signed" {
   expect tab.count(css("#poster")) == 0 and tab.is_focused("Ride!")
 }
 
-test "a button that is held until the poster covers it doesn't steer the next ride" {
+test "the poster offers the same ring, a link to it, or a new one, all in the same show" {
+  set_time_limit(120s)
+  (query, title) = each(("&show=matinee", "Matinée"), ("", "Evening"), ("&show=gala", "Gala"))
+  tab = open_show(address: "/?ring=77{query}")
+  set_off(tab)
+  fall_off(tab)
+  tab.click("Copy link to this ring")
+  expect (tab.copied() else "").starts_with("http")
+    and (tab.copied() else "").ends_with("/?ring=77{query}")
+  tab.click("Ride again")
+  expect text_of(tab, "#show, #ring") == "{title} | 77"
+
+  fall_off(tab)
+  tab.click("Try a new ring")
+  expect text_of(tab, "#ring") != "77" and tab.address() == "/?ring={text_of(tab, "#ring")}{query}"
+  expect text_of(tab, ".cue") == "Ready…" and text_of(tab, "#show") == title
+}
+
+test "the poster says when the browser couldn't save" {
   tab = open_show()
   set_off(tab)
-  is_finger = each(true, false)
-  tab.hover("Swing in")
-  if is_finger { tab.finger_down("Swing in", 20.0, 20.0) } else { tab.pointer_down() }
-  expect becomes_true(15s, () => tab.is_visible("Ride again"))
-  if is_finger { tab.finger_up() } else { tab.pointer_up() }
-  wait(1s)
-  tab.click("Ride again")
-  expect text_of(tab, ".cue") == "Ready…" and tab.count(css(".held")) == 0
+  is_record_lost = each(true, false)
+  tab.set_storage_full(is_record_lost)
+  fall_off(tab)
+  warning = "This browser can't keep your record, name or sound."
+  expect tab.is_visible(warning) == is_record_lost
+
+  tab.set_storage_full(true)
+  tab.type("Your stage name", "Zoé")
+  expect tab.is_visible(warning)
 }
 
 test "a poster that was closed by Escape can still be seen" {

@@ -1,10 +1,30 @@
 import test_tabs { BrowserTab, becomes_true, css, wait }
 import ./act { Act }
 import ./band { Speaker }
-import ./helpers { Silence, open_show, ride_by_keys, set_off, text_of }
+import ./helpers {
+  Silence, needle, obey_cue, open_show, percent_in_style, ride_by_keys, set_off, text_of,
+}
 import ./ride { Steer }
 
 with test_tabs, Speaker = Silence {}
+
+test "the diamond is on the gold just when the cue asks for no steering" {
+  set_time_limit(120s)
+  tab = open_show()
+  set_off(tab)
+  reach = percent_in_style(tab, ".notch") / 2.0
+  expect reach.is_near(50.0 * 400.0 / 3000.0, 0.001)
+  var seen = Set<Bool>()
+  for step in 0..30 {
+    is_on_gold = (needle(tab) - 50.0).abs() <= reach
+    expect is_on_gold != text_of(tab, ".cue").contains("Swing")
+    seen.add(is_on_gold)
+    if step == 15 { tab.key_down("left") }
+    if step < 15 { obey_cue(tab, 1) } else { wait(100ms) }
+  }
+
+  expect seen.size == 2
+}
 
 // The gauge's words, and whether it has a diamond.
 fn read_gauge(tab: BrowserTab) -> (Text, Bool) {

@@ -5,7 +5,7 @@ import ./band { Speaker }
 import ./ride { Ride, Steer }
 import ./score { Note }
 
-// Real sound needs Chromium, where a long ride is slow. The tests in app.tests do use it.
+// Real sound needs Chromium, where a long ride is slow. band.tests and app.tests do use it.
 pub data Silence {}
 
 pub Silence is Speaker {

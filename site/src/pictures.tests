@@ -5,10 +5,12 @@ import ./art/ink { black, gold, maroon, paper, red, straw }
 import ./art/side_view
 import ./band { Speaker }
 import ./helpers {
-  Silence, fall_off, front_axle_x, open_show, ride_and_pause, ride_by_keys, set_off,
+  Silence, fall_off, front_axle_x, ink_at, needle, open_show, ride_and_pause, ride_by_keys, set_off,
+  text_of,
 }
 import ./point { Point, mix }
 import ./ride { Steer }
+import ./ring { Ring }
 import ./road { Hump, Road, Wheel, level, wheelbase }
 import ./steering
 
@@ -68,6 +70,74 @@ fn close_up_lens(tab: BrowserTab) -> Lens {
   scale = size / 2.2
   origin = Point(0.58 * size, 0.09 * box.height + size - 0.48 * scale)
   Lens { tab, canvas: ".side-view canvas", origin, scale, left: -1.1, right: 1.1 }
+}
+
+// The inks at the foot of the humps under the bicycle.
+fn hump_inks(tab: BrowserTab) -> List<Text> {
+  [0.45, 0.5, 0.55].map(x => ink_at(tab, ".side-view canvas", x, 0.9))
+}
+
+test "the understudy rides over gold humps until the player is ready" {
+  tab = open_show()
+  wait(3s)
+  expect hump_inks(tab).has(gold) and not hump_inks(tab).has(red)
+  expect tab.is_focused("Ride!")
+}
+
+test "straying turns the humps red, and the gauge says to swing the other way" {
+  (key, end, cue) = each(("right", 100.0, "← Swing in!"), ("a", 0.0, "Swing out! →"))
+  tab = open_show()
+  set_off(tab)
+  tab.key_down(key)
+  wait(3s)
+  expect needle(tab) == end and text_of(tab, ".cue") == cue
+  expect hump_inks(tab).has(red) and not hump_inks(tab).has(gold)
+}
+
+// The first dip is under the front hub as a ride starts, and the others pass through there.
+fn is_star_under_front_hub(tab: BrowserTab) -> Bool {
+  box = tab.bounding_box(css(".side-view canvas"))
+  x = front_axle_x(box.width, box.height / 4.0) / box.width
+  ink_at(tab, ".side-view canvas", x, 0.9575) == gold
+}
+
+test "only a dip that caught its corner gets a star" {
+  set_time_limit(120s)
+  tab = open_show()
+  tab.click("Ride!")
+  wait(500ms)
+  expect is_star_under_front_hub(tab)
+  tab.key_down("right")
+  wait(3s)
+  for _ in 0..20 {
+    wait(100ms)
+    expect not is_star_under_front_hub(tab)
+  }
+}
+
+// The side view is 4 sides high, and starts 0.48 below the dips. A hub is gold with a black pin.
+fn hubs_are_level(tab: BrowserTab) -> Bool {
+  box = tab.bounding_box(css(".side-view canvas"))
+  y = 1.0 - (0.48 + 0.7071) / 4.0
+  scale = box.height / 4.0
+  [-1.7627, 0.0].all(offset => {
+    x = (front_axle_x(box.width, scale) + offset * scale) / box.width
+    inks = [y - 0.012, y, y + 0.012].map(it => ink_at(tab, ".side-view canvas", x, it))
+    inks == [gold, black, gold]
+  })
+}
+
+test "the hubs are drawn dead level on the smooth line, and not off it" {
+  tab = open_show()
+  for _ in 0..12 {
+    wait(200ms)
+    expect hubs_are_level(tab)
+  }
+
+  set_off(tab)
+  tab.key_down("right")
+  wait(4s)
+  expect not hubs_are_level(tab)
 }
 
 // Each hump has its true height, and is gold just if it's within 4% of a side. The red ones that
@@ -293,6 +363,23 @@ fn ring_lens(tab: BrowserTab) -> Lens {
   scale = box.width / 14.6
   origin = Point(box.width / 2.0, box.height - 5.8 * scale)
   Lens { tab, canvas: ".ring-view canvas", origin, scale, left: -7.3, right: 7.3 }
+}
+
+// The ink on the ring's floor where the smooth line meets a hump.
+fn ink_on_line(tab: BrowserTab, hump: Int) -> Text {
+  box = tab.bounding_box(css(".ring-view canvas"))
+  (angle, reach) = (Ring(1).dip_angles(0)[hump], F64(Ring(1).line_at(hump)) / 220.0)
+  up = (5.8 - 0.72 * reach * angle.cos()) / 14.6 * box.width / box.height
+  ink_at(tab, ".ring-view canvas", 0.5 + reach * angle.sin() / 14.6, 1.0 - up)
+}
+
+test "the ring shows the smooth line only where it has been found" {
+  tab = open_show()
+  wait(8s)
+  expect [2, 5, 8].all(hump => ink_on_line(tab, hump) == gold)
+  expect ink_on_line(tab, 26) != gold
+  set_off(tab)
+  expect ink_on_line(tab, 5) != gold
 }
 
 test "the ring shows where the rider is, and a dot for each hump that strayed" {

@@ -1,8 +1,86 @@
 import test_tabs { BrowserTab, becomes_true, css, wait }
 import ./band { Speaker }
-import ./helpers { Silence, fall_off, open_show, set_off, text_of }
+import ./helpers { Silence, fall_off, obey_cue, open_show, set_off, text_of }
 
 with test_tabs, Speaker = Silence {}
+
+test "the record is the player's longest ride, and is kept" {
+  tab = open_show()
+  wait(3s)
+  expect text_of(tab, "#record") == "0"
+
+  set_off(tab)
+  obey_cue(tab, 30)
+  fall_off(tab)
+  longest = text_of(tab, "#humps")
+  expect text_of(tab, "#record") == longest and text_of(tab, "h2") == "A new record!"
+
+  tab.click("Ride again")
+  fall_off(tab)
+  expect text_of(tab, "#humps") != longest and text_of(tab, "h2") == "What a finish!"
+  tab.reload()
+  expect text_of(tab, "#record") == longest
+}
+
+test "a record ride still counts if the page is left at the intermission" {
+  tab = open_show()
+  set_off(tab)
+  obey_cue(tab, 50)
+  tab.press("p")
+  expect text_of(tab, "#humps") == "8"
+  tab.reload()
+  expect text_of(tab, "#record") == "8"
+}
+
+type Move = ride | fall | pause | reload
+
+fn number_in(tab: BrowserTab, selector: Str) -> Int {
+  text_of(tab, selector).to_int() else panic("{selector} has no number")
+}
+
+test "the record is the furthest that any tab has ridden, however the rides end" {
+  set_time_limit(120s)
+  moves = [each(Move.all), each(Move.all)]
+  tabs = [open_show(), open_show(address: "/?ring=2")]
+  for tab in tabs { set_off(tab) }
+
+  var furthest = number_in(tabs[0], "#humps")
+  for index, tab in tabs {
+    match moves[index] {
+      :ride => obey_cue(tab, 10)
+      :fall => fall_off(tab)
+      :pause => tab.press("p")
+      :reload => {
+        tab.reload()
+        tab.set_frame_rate(10)
+        tab.click("Ride!")
+      }
+    }
+
+    for open in tabs { furthest = max(furthest, number_in(open, "#humps")) }
+    expect tabs.map(open => number_in(open, "#record")) == [furthest, furthest]
+  }
+}
+
+test "a ride that another tab has since beaten isn't a new record, and nor is a tie" {
+  tab = open_show()
+  set_off(tab)
+  fall_off(tab)
+  expect text_of(tab, "h2") == "A new record!"
+  tab.click("Ride again")
+  wait(1s)
+  fall_off(tab)
+  expect text_of(tab, "#humps") == text_of(tab, "#record")
+    and text_of(tab, "h2") == "What a finish!"
+
+  tab.store(:local, "most-humps", "1")
+  tab.click("Ride again")
+  wait(3s)
+  expect text_of(tab, "#record") == "3"
+  tab.store(:local, "most-humps", "500", is_heard: each(true, false))
+  fall_off(tab)
+  expect text_of(tab, "#record") == "500" and text_of(tab, "h2") == "What a finish!"
+}
 
 fn go_to(tab: BrowserTab, show: Show) {
   tab.visit("/?ring=412&show={show.name}")

@@ -77,6 +77,28 @@ test "even the gentlest ring has to be steered" {
   expect ride.has_fallen()
 }
 
+test "the bicycle goes on speeding up after the ninth lap" {
+  var ride = Ride(Ring(1)), ticks = [0; 12]
+  while ride.acrobats() < 12 {
+    ticks[ride.acrobats()] += 1
+    steering.tick_along_line(edit ride)
+  }
+
+  tenths = ticks.map(count => (10 * count + ticks_per_second / 2) / ticks_per_second)
+  expect tenths == [188, 178, 168, 160, 152, 145, 139, 133, 128, 123, 119, 114]
+}
+
+// The worst bends of these rings are 50, 45 and 35 steps.
+test "it holds its pace only once the ring's line would be too quick to steer" {
+  (number, fastest_lap) = each((412, 34), (77, 39), (6511, 55))
+  var ride = Ride(Ring(number))
+  while ride.acrobats() < 70 {
+    lap = ride.acrobats() + 1
+    expect ride.speed() == 64 + 4 * min(lap, fastest_lap) and ride.crossing == perfect
+    steering.tick_along_line(edit ride)
+  }
+}
+
 // The page reads the keys only once a frame, so a line that needed them every tick would be no use.
 test "at any ring's top speed, twenty changes of key a second can ride it without a clunk" {
   set_time_limit(120s)

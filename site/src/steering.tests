@@ -54,25 +54,3 @@ test "the cue brings a stray back into step within twelve humps, to stay" (numbe
 test "it does so even where the line runs from the rider, and then doubles back" {
   expect_recovery(2999, :inward)
 }
-
-test "the bicycle goes on speeding up after the ninth lap" {
-  var ride = Ride(Ring(1)), ticks = [0; 12]
-  while ride.acrobats() < 12 {
-    ticks[ride.acrobats()] += 1
-    tick_along_line(edit ride)
-  }
-
-  tenths = ticks.map(count => (10 * count + ticks_per_second / 2) / ticks_per_second)
-  expect tenths == [188, 178, 168, 160, 152, 145, 139, 133, 128, 123, 119, 114]
-}
-
-// The worst bends of these rings are 50, 45 and 35 steps.
-test "it holds its pace only once the ring's line would be too quick to steer" {
-  (number, fastest_lap) = each((412, 34), (77, 39), (6511, 55))
-  var ride = Ride(Ring(number))
-  while ride.acrobats() < 70 {
-    lap = ride.acrobats() + 1
-    expect ride.speed() == 64 + 4 * min(lap, fastest_lap) and ride.crossing == perfect
-    tick_along_line(edit ride)
-  }
-}
