@@ -83,8 +83,10 @@ fn digest(so_far: u32, numbers: [Int]) -> u32 {
   hash
 }
 
-// This was taken from the game as it was when Evening was its only show.
-test "Evening has the lines that it always had" {
+// A link holds only a ring's number, and the line is drawn from that. So a change to the waves, or
+// to the random numbers behind them, would send every shared link to a different line. This is the
+// digest of two laps in all 9,999 rings, and may change only if that's intended.
+test "every ring's line has its fingerprint, so a shared link keeps its ring" {
   set_time_limit(120s)
   var lines: u32 = 0
   for number in 1..=ring.ring_count {
@@ -95,8 +97,10 @@ test "Evening has the lines that it always had" {
   expect lines == 589_856_632
 }
 
-// These were taken from the game as it was when it sped up for only eight laps.
-test "the first nine laps of every show go as they always did, tick for tick" {
+// Saved records and posters can be compared only while a ride is just as hard. These are digests of
+// every tick, with a stray in most laps, so they catch any change to the speed, the steering, the
+// jolts, the forgiveness or the sway. They may change only along with one of those rules.
+test "nine laps of each show have their fingerprint, so the same keys give the same ride" {
   set_time_limit(120s)
   (show, fingerprint) =
     each((Show.matinee, 950_676_237), (Show.evening, 2_315_863_926), (Show.gala, 2_486_469_594))
@@ -140,7 +144,7 @@ test "the first lap on the line takes half as long again in a Matinée" {
   expect time_until(edit act, :understudy, it => it.humps == 32) == seconds
 }
 
-test "on the line, each lap after the ninth is quicker than the last" {
+test "on the line, the ninth to twelfth laps are each quicker than the last" {
   (show, laps) = each(
     (Show.evening, ["12.8", "12.3", "11.9", "11.4"]),
     (Show.matinee, ["19.2", "18.5", "17.8", "17.1"]),
@@ -153,7 +157,7 @@ test "on the line, each lap after the ninth is quicker than the last" {
   }
 }
 
-test "on the line, the ninth lap ends when it always did, and the twelfth ends sooner" {
+test "on the line, nine laps of an Evening take 139.3 seconds, and twelve take 174.9" {
   (show, humps, seconds) =
     each((Show.evening, 288, "139.3"), (Show.evening, 384, "174.9"), (Show.matinee, 384, "262.3"))
   var act = Act(each(412, 77), show: show)
@@ -195,7 +199,7 @@ test "only a Gala sweeps its stars away as a lap begins" {
   }
 }
 
-test "it sweeps its dots away too" {
+test "a Gala sweeps away the dots of its strays as a lap begins" {
   var act = Act(412, show: :gala)
   while act.ride.humps < 28 { act.advance(4.0, :understudy) }
   while act.ride.humps < 31 { act.advance(4.0, :player(:outward)) }
@@ -225,7 +229,7 @@ test "a Gala that's ridden on its lines triumphs at 151.6 seconds, and keeps its
   expect act.is_frozen() and act.tumble() is none and act.marks.all(it => it.is_found)
 }
 
-test "the other shows ride on past 320 humps" {
+test "a Matinée and an Evening ride on past 320 humps" {
   var act = Act(412, show: each(:matinee, :evening))
   act.advance(240_000.0, :understudy)
   expect act.ride.humps > 330 and not act.ride.is_over()

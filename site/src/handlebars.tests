@@ -49,7 +49,7 @@ test "a Gala's curtain opens as the wheel rolls onto a hump that will end in a m
   expect becomes_true(20s, () => text_of(tab, ".cue") == "Timber!")
 }
 
-test "it stays open until the wheel is on a hump with no miss at either end" {
+test "a Gala's curtain stays open until the wheel is on a hump with no miss at either end" {
   tab = open_show(address: "/?ring=412&show=gala")
   var act = Act(412, show: :gala)
   set_off(tab)
@@ -70,7 +70,7 @@ test "it stays open until the wheel is on a hump with no miss at either end" {
   expect act.ride.crossing.exit == 0 and read_gauge(tab) == shut
 }
 
-test "the other shows have no curtain" {
+test "a Matinée and an Evening have no curtain" {
   tab = open_show(address: each("/?ring=412", "/?ring=412&show=matinee"))
   set_off(tab)
   wait(200ms)

@@ -242,7 +242,7 @@ test "a stray's misfits show in the humps, the wheels, the words and the ribbon"
   expect expect_scene(side_lens(tab, 4.0), act) > 0.05
 }
 
-test "a slight miss shows too, even on the gold humps that follow it" {
+test "a slight miss shows in the side view, even on the gold humps that follow it" {
   set_time_limit(120s)
   tab = open_small()
   act = ride_and_pause(tab, ride => match ride.humps {
@@ -281,7 +281,7 @@ fn pause_on_phone() -> (BrowserTab, Act) {
   (tab, act)
 }
 
-test "on a narrow phone, each minus ahead is as wide as ever, and has red above and below it" {
+test "on a narrow phone, each minus ahead is half a side wide, and has red above and below it" {
   set_time_limit(120s)
   (tab, act) = pause_on_phone()
 

@@ -95,7 +95,7 @@ fn all_records(tab: BrowserTab) -> List<Text> {
   })
 }
 
-test "an old record is Evening's, and each show goes on to keep its own" {
+test "a record that's saved as most-humps is Evening's, and each show keeps its own" {
   set_time_limit(120s)
   tab = open_show()
   tab.store(:local, "most-humps", "55")

@@ -77,7 +77,7 @@ test "even the gentlest ring has to be steered" {
   expect ride.has_fallen()
 }
 
-test "the bicycle goes on speeding up after the ninth lap" {
+test "each of the first twelve laps is quicker than the one before" {
   var ride = Ride(Ring(1)), ticks = [0; 12]
   while ride.acrobats() < 12 {
     ticks[ride.acrobats()] += 1
@@ -89,7 +89,7 @@ test "the bicycle goes on speeding up after the ninth lap" {
 }
 
 // The worst bends of these rings are 50, 45 and 35 steps.
-test "it holds its pace only once the ring's line would be too quick to steer" {
+test "the bicycle stops gaining speed only once the ring's line would be too quick to steer" {
   (number, fastest_lap) = each((412, 34), (77, 39), (6511, 55))
   var ride = Ride(Ring(number))
   while ride.acrobats() < 70 {

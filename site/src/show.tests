@@ -61,7 +61,7 @@ test "changing show at the pause abandons the ride, but keeps its record" {
   expect text_of(tab, "#show, #ring, #record") == "Matinée | 412 | 10"
 }
 
-test "nor does it bring back the poster of the ride before" {
+test "changing show at the pause doesn't bring back the poster of the ride before" {
   tab = open_show()
   set_off(tab)
   fall_off(tab)

@@ -51,6 +51,6 @@ test "the cue brings a stray back into step within twelve humps, to stay" (numbe
   expect_recovery(number, each(:inward, :outward))
 }
 
-test "it does so even where the line runs from the rider, and then doubles back" {
+test "the cue brings a stray back even where the line runs from the rider, and then doubles back" {
   expect_recovery(2999, :inward)
 }

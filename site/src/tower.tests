@@ -128,7 +128,7 @@ test "however a tower is steered, it leans at a missed dip, and never without on
   expect_honest_lean(number, laps, nudges)
 }
 
-test "it does so where the lap is quick enough for another acrobat to leap on meanwhile" {
+test "a tower leans only at a missed dip, even as another acrobat leaps on in a quick lap" {
   nudges: [Steer; 8] = [:inward, :inward, :outward, :outward, :inward, :inward, :outward, :inward]
   expect_honest_lean(9662, 27, nudges)
 }

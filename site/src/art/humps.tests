@@ -11,7 +11,7 @@ test noise {
 }
 
 // The shortest hump is at the curb, where the line is at its outermost.
-test "a minus keeps its width, and has red above and below it, on any short hump" {
+test "a minus has its full width, and has red above and below it, on any short hump" {
   for length in side * inner_curb / outermost_line..9600 {
     hump = Hump { number: 1, left: 0.5, crossing: Crossing(0, length) }
     for widest in [0.26, 0.35, 0.44, 0.52] {

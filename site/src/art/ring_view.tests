@@ -25,7 +25,7 @@ test "up to ten acrobats, the top one's head stays in the ring view, however the
   check_tower_frames(Act(number, show: show), smooth_humps, swerves, expect_top_head)
 }
 
-test "on the smooth line, it stays there without the camera having to move" {
+test "on the smooth line, the top head stays in the ring view without the camera having to move" {
   var act = Act(each(1, 77, 412))
   while act.ride.acrobats() <= 10 {
     if act.ride.humps % 32 >= 2 { expect_top_head(act) }

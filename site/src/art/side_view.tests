@@ -63,12 +63,12 @@ test "up to ten acrobats, the top one's head stays in the side view, however the
   check_tower_frames(Act(number, show: show), smooth_humps, swerves, expect_top_head)
 }
 
-test "it does so for each size of tower, on the worst humps of both kinds" {
+test "the top head stays in the side view for each size of tower, on the worst humps of both kinds" {
   (acrobats, hump, way) = (each(0..=10), each(2, 12, 22, 28), each(Steer.inward, Steer.outward))
   check_tower_frames(Act(412), 32 * acrobats + hump, [way], expect_top_head)
 }
 
-test "it does so where two acrobats sway far back in a narrow picture" {
+test "the top head stays in a narrow side view when two acrobats sway far back" {
   check_tower_frames(Act(2040, show: :gala), 65, [:straight, :inward, :straight], expect_top_head)
 }
 
@@ -105,7 +105,7 @@ test "the road fills the picture from a stray to the end of its tumble, under up
   expect_full_road(number, smooth_humps, astray)
 }
 
-test "it does so where the camera pulls far back in the middle of a tall tumble" {
+test "the road fills the picture when the camera pulls far back in the middle of a tall tumble" {
   expect_full_road(1, 704, :outward)
   expect_full_road(4, 821, :inward)
   expect_full_road(5596, 927, :inward)
