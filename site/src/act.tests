@@ -1,3 +1,5 @@
+import ./testing/acts { act_after, ride_until }
+
 test "a ride goes the same way at any frame rate" {
   var smooth = Act(3), choppy = Act(3)
   for _ in 0..480 { smooth.advance(6.25, :player(:outward)) }
@@ -27,14 +29,13 @@ test "the road keeps the humps that were ridden, each joined to the next" (steer
 
 test "a find stays marked, but a stray is forgotten once the line is found there" {
   var act = Act(3)
-  while act.ride.humps < 2 { act.advance(4.0, :player(:outward)) }
+  ride_until(edit act, :player(:outward), it => it.humps == 2)
   expect act.marks[..4].map(it => it.is_found) == [true, false, false, false]
   expect act.marks[2].strayed_to == act.ride.radius and act.marks[3].strayed_to is none
 
-  act = Act(3)
-  while act.ride.humps < 32 { act.advance(4.0, :understudy) }
+  act = act_after(3, laps: 1)
   expect act.marks.all(it => it == Mark { is_found: true })
-  while act.ride.humps < 34 { act.advance(4.0, :player(:outward)) }
+  ride_until(edit act, :player(:outward), it => it.humps == 34)
   expect act.marks[2] == Mark { is_found: true, strayed_to: act.ride.radius }
   while act.ride.humps < 66 { act.advance(4.0, :player(steering.cue(act.ride))) }
   expect act.marks[2] == Mark { is_found: true }
@@ -47,7 +48,7 @@ test "the humps shown ahead are those that the bicycle meets if it steers no fur
   var act = Act(number)
   act.advance(800.0, :player(swerve))
   for shown in act.road().humps.filter(it => it.number > act.ride.humps)[..8] {
-    while act.ride.humps < shown.number { act.advance(4.0, :player(:straight)) }
+    ride_until(edit act, :player(:straight), it => it.humps == shown.number)
     expect act.ride.crossing == shown.crossing
   }
 }
@@ -150,8 +151,7 @@ test "on the line, the ninth to twelfth laps are each quicker than the last" {
     (Show.matinee, ["19.2", "18.5", "17.8", "17.1"]),
   )
 
-  var act = Act(each(412, 77), show: show)
-  _ = time_until(edit act, :understudy, it => it.acrobats() == 8)
+  var act = act_after(each(412, 77), laps: 8, show: show)
   for index, seconds in laps {
     expect time_until(edit act, :understudy, it => it.acrobats() == 9 + index) == seconds
   }
@@ -167,8 +167,7 @@ test "on the line, nine laps of an Evening take 139.3 seconds, and twelve take 1
 
 test "with hands off after eleven laps, the fall comes at the twelfth lap's pace" {
   (show, seconds) = each((Show.matinee, "3.6"), (Show.evening, "2.4"))
-  var act = Act(412, show: show)
-  _ = time_until(edit act, :understudy, it => it.humps == 352)
+  var act = act_after(412, laps: 11, show: show)
   expect time_until(edit act, :player(:straight), it => it.has_fallen()) == seconds
   expect (act.ride.acrobats(), act.ride.humps, act.ride.silky_humps) == (11, 357, 354)
 }
@@ -192,19 +191,18 @@ test "only a Gala sweeps its stars away as a lap begins" {
   (show, stars) = each((Show.matinee, 32), (Show.evening, 32), (Show.gala, 1))
   var act = Act(412, show: show)
   for lap in 1..10 {
-    while act.ride.humps < 32 * lap - 1 { act.advance(4.0, :understudy) }
+    ride_until(edit act, :understudy, it => it.humps == 32 * lap - 1)
     expect act.marks.count(it => it.is_found) == 32
-    while act.ride.humps < 32 * lap { act.advance(4.0, :understudy) }
+    ride_until(edit act, :understudy, it => it.humps == 32 * lap)
     expect act.marks.count(it => it.is_found) == stars
   }
 }
 
 test "a Gala sweeps away the dots of its strays as a lap begins" {
-  var act = Act(412, show: :gala)
-  while act.ride.humps < 28 { act.advance(4.0, :understudy) }
-  while act.ride.humps < 31 { act.advance(4.0, :player(:outward)) }
+  var act = act_after(412, humps: 28, show: :gala)
+  ride_until(edit act, :player(:outward), it => it.humps == 31)
   expect act.marks.count(it => it.strayed_to is not none) == 3
-  while act.ride.humps < 32 { act.advance(4.0, :player(:outward)) }
+  ride_until(edit act, :player(:outward), it => it.humps == 32)
   expect act.marks[0] == Mark { strayed_to: act.ride.radius }
   expect act.marks[1..].all(it => it == Mark {})
 }
@@ -216,7 +214,7 @@ test "the humps seen beyond a Gala's starting line are already the next lap's" {
   beyond = gala.road().humps.filter(it => it.number is 32..=39)
   expect gala.ride.humps == 30 and beyond != evening.road().humps.filter(it => it.number is 32..=39)
   for shown in beyond {
-    while gala.ride.humps < shown.number { gala.advance(4.0, :player(:straight)) }
+    ride_until(edit gala, :player(:straight), it => it.humps == shown.number)
     expect gala.ride.crossing == shown.crossing
   }
 }

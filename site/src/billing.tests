@@ -1,5 +1,6 @@
 import ./act { Act }
 import ./steering
+import ./testing/acts { act_after, ride_until }
 
 test "no two towers share a headline" {
   expect Set.of(List.filled_by(50, acrobats => for_tower(acrobats).headline)).size == 50
@@ -7,8 +8,7 @@ test "no two towers share a headline" {
 }
 
 test "the poster bills the tower that was reached" {
-  var act = Act(12)
-  while act.ride.humps < 70 { act.advance(100.0, :understudy) }
+  act = act_after(12, humps: 70)
   expect for_poster(act.ride, "  ") == Wording {
     star: "THE GREAT QUADRINI",
     headline: "The Astounding Triple Decker!",
@@ -20,15 +20,14 @@ test "the poster bills the tower that was reached" {
 
 test "the poster counts as pure silk just the humps where the ribbon was gold" {
   var act = Act(1)
-  while act.ride.humps < 2 { act.advance(100.0, :player(:outward)) }
+  ride_until(edit act, :player(:outward), it => it.humps == 2, frame_ms: 100.0)
   while act.ride.humps < 20 { act.advance(100.0, :player(steering.cue(act.ride))) }
   gold = act.road().humps.count(it => 0 <= it.number < 20 and it.crossing.is_in_step())
   expect for_poster(act.ride, "").feats == "0 acrobats ★ 20 humps ★ {gold} of pure silk"
 }
 
 test "a triumph has a poster of its own" {
-  var act = Act(412, show: :gala)
-  while not act.is_frozen() { act.advance(100.0, :understudy) }
+  act = act_after(412, laps: 10, show: :gala)
   expect for_poster(act.ride, "") == Wording {
     star: "THE GREAT QUADRINI",
     headline: "Infinity Outnumbered!!!",
@@ -47,8 +46,7 @@ test "the spoken label adds no full stop after an exclamation mark" {
     (11, "Infinity Outnumbered 2 to 1!!! The printer has run out of adjectives, and fled."),
   )
 
-  var act = Act(412)
-  while act.ride.acrobats() < acrobats { act.advance(4.0, :understudy) }
+  act = act_after(412, laps: acrobats)
   humps = 32 * acrobats
   expect for_poster(act.ride, "Olé!").read_aloud()
     == "OLÉ! in {billed} {acrobats} acrobats ★ {humps} humps ★ {humps} of pure silk. "

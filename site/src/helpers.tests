@@ -134,23 +134,3 @@ table key_for(steer: Steer) -> Str? {
   :straight => none
   :outward  => "right"
 }
-
-pub type TowerHumps = Int where 0 <= it < 11 * 32
-
-// Rides the line for a while, then holds each swerve for a second, and the last until the ride has
-// frozen. Each frame is checked, unless its top acrobat is past the tenth or still leaping in.
-pub fn check_tower_frames(
-  take act: Act,
-  smooth_humps: TowerHumps,
-  swerves: [Steer],
-  check: fn(Act),
-) {
-  while act.ride.humps < smooth_humps and not act.ride.is_over() { act.advance(100.0, :understudy) }
-
-  var frame = 0
-  while not act.is_frozen() and act.ride.acrobats() <= 10 {
-    act.advance(50.0, :player(swerves[min(frame / 20, swerves.size - 1)]))
-    frame += 1
-    if act.tower_height() == F64(act.ride.acrobats()) { check(act) }
-  }
-}

@@ -1,7 +1,7 @@
-import ./act { Act }
 import ./crossing { Miss, perfect }
 import ./ring { Length, Ring, RingNumber }
 import ./steering
+import ./testing/acts { act_after, ride_until }
 
 fn road_of(crossings: [Crossing]) -> Road {
   var humps = List<Hump>(), start = 0
@@ -106,12 +106,9 @@ test "a hump that only nearly matches moves the axle by under a hundredth of a s
 }
 
 test "past a Gala's finish, the road can be made to match without changing what was ridden" {
-  var act = Act(412, show: :gala)
+  var act = act_after(412, humps: 318, show: :gala)
   is_astray = each(false, true)
-  while act.ride.humps < 318 { act.advance(4.0, :understudy) }
-  while not act.ride.is_over() {
-    act.advance(4.0, if is_astray { :player(:inward) } else { :understudy })
-  }
+  ride_until(edit act, if is_astray { :player(:inward) } else { :understudy }, it => it.is_over())
 
   (real, humps) = (act.road().humps, act.road().matching_ahead().humps)
   expect act.ride.has_triumphed() and humps.map(it => it.number) == real.map(it => it.number)

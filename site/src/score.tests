@@ -1,5 +1,6 @@
 import ./act { Act, Rider }
 import ./playbill { Show }
+import ./testing/acts { ride_until }
 
 fn voices_heard(seconds: Int, rider: Rider) -> List<Voice> {
   var act = Act(1), voices = List<Voice>()
@@ -27,8 +28,7 @@ test "the band spreads each beat over its hump, so it plays a Matinée slowly" {
   (show, half_hump) = each((Show.matinee, 0.441), (Show.evening, 0.294))
   var act = Act(1, show: show)
   before = act.ride
-  while act.ride.humps == 0 { act.advance(4.0, :understudy) }
-
+  ride_until(edit act, :understudy, it => it.humps == 1)
   expect between(before, act.ride)[1].delay.is_near(half_hump, 0.001)
 }
 

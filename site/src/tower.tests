@@ -2,16 +2,10 @@ import ./act { Act }
 import ./ride { Steer }
 import ./ring { RingNumber }
 import ./steering
-
-fn after_laps(laps: Int) -> Act {
-  var act = Act(5)
-  while act.ride.acrobats() < laps { act.advance(4.0, :understudy) }
-
-  act
-}
+import ./testing/acts { act_after, ride_until }
 
 test "on the smooth line, the tower stands straight and doesn't stir" {
-  var act = after_laps(4)
+  var act = act_after(5, laps: 4)
   act.advance(1500.0, :understudy)
   heights = act.figures().map(performer => performer.hips.y)
   expect heights.size == 5 and heights == heights.sorted()
@@ -24,14 +18,14 @@ test "on the smooth line, the tower stands straight and doesn't stir" {
 }
 
 test "a new acrobat leaps in from the wings, and lands over the rider" {
-  var act = after_laps(1)
+  var act = act_after(5, laps: 1)
   expect act.figures()[1].hips.x > 5.0
   act.advance(1500.0, :understudy)
   expect act.figures()[1].hips.x.is_near(act.figures()[0].hips.x, 1e-9)
 }
 
 test "a misfit throws each acrobat further than the one below" {
-  var act = after_laps(4), furthest = [0.0; 5]
+  var act = act_after(5, laps: 4), furthest = [0.0; 5]
   act.advance(1500.0, :understudy)
   upright = act.figures()[0].hips.x
   for _ in 0..100 {
@@ -59,9 +53,9 @@ fn furthest_lean(edit act: Act) -> F64 {
 }
 
 test "a shaken tower rocks less as the wobble drains, and is still once it has gone" {
-  var act = after_laps(2)
+  var act = act_after(5, laps: 2)
   astray = each(Steer.inward, Steer.outward)
-  while act.ride.wobble < 15_000 { act.advance(4.0, :player(astray)) }
+  ride_until(edit act, :player(astray), it => it.wobble >= 15_000)
 
   // Once the misfits are well behind both wheels, only the wobble is left to move the tower.
   silky_humps = act.ride.silky_humps
@@ -81,13 +75,13 @@ test "a shaken tower rocks less as the wobble drains, and is still once it has g
 }
 
 test "a tower of a hundred is as still on the smooth line as any other" {
-  var act = after_laps(100)
+  var act = act_after(5, laps: 100)
   act.advance(1000.0, :understudy)
   expect act.figures().size == 101 and furthest_lean(edit act) < 1e-9
 }
 
 test "a tall tower stands straight for a player who keeps the diamond on the gold" {
-  var act = after_laps(10)
+  var act = act_after(5, laps: 10)
   act.advance(1500.0, :understudy)
   for _ in 0..100 {
     act.advance(100.0, :player(steering.cue(act.ride)))
@@ -101,9 +95,7 @@ type Laps = Int where 0 <= it <= 55
 // Whatever makes anyone lean, the road has to show a missed dip for it. A jolt reaches the top of
 // the tallest tower within eight humps.
 fn expect_honest_lean(number: RingNumber, laps: Laps, nudges: [Steer; 8]) {
-  var act = Act(number)
-  while act.ride.humps < laps * humps_per_lap + 2 { act.advance(100.0, :understudy) }
-
+  var act = act_after(number, laps: laps, humps: 2, frame_ms: 100.0)
   var last_shaken: F64? = none
   for frame in 0..400 {
     steer = if frame % 50 < 8 { nudges[frame / 50] } else { steering.cue(act.ride) }
@@ -134,13 +126,9 @@ test "a tower leans only at a missed dip, even as another acrobat leaps on in a 
 }
 
 test "at a triumph the tenth acrobat leaps on, and even a shaken tower ends up standing straight" {
-  var act = Act(5, show: :gala)
+  var act = act_after(5, humps: 316, show: :gala)
   is_shaken = each(false, true)
-  while act.ride.humps < 316 { act.advance(4.0, :understudy) }
-  while not act.ride.is_over() {
-    act.advance(4.0, if is_shaken { :player(:outward) } else { :understudy })
-  }
-
+  ride_until(edit act, if is_shaken { :player(:outward) } else { :understudy }, it => it.is_over())
   expect act.ride.has_triumphed() and (act.ride.wobble > 50_000) == is_shaken
   expect act.figures()[10].hips.x > 4.0
   while not act.is_frozen() { act.advance(100.0, :player(:outward)) }

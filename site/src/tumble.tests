@@ -1,17 +1,9 @@
-import ./act { Act }
 import ./art/side_view
-
-// An act whose tower has just broken, with at least this many acrobats.
-fn just_fallen(acrobats: Int, way: ride.Steer) -> Act {
-  var act = Act(9)
-  while act.ride.acrobats() < acrobats { act.advance(100.0, :understudy) }
-  while not act.ride.has_fallen() { act.advance(4.0, :player(way)) }
-
-  act
-}
+import ./testing/acts { act_after, ride_until }
 
 test "a tumble starts where the tower stood, and then freezes for good" {
-  var act = just_fallen(3, :outward)
+  var act = act_after(9, laps: 3)
+  ride_until(edit act, :player(:outward), it => it.has_fallen())
   standing = act.figures()
   act.advance(1.0, :player(:straight))
   for story, flung in act.figures() { expect flung.hips.y.is_near(standing[story].hips.y, 0.01) }
@@ -24,7 +16,8 @@ test "a tumble starts where the tower stood, and then freezes for good" {
 }
 
 test "everyone is frozen inside the picture, and clear of each other" {
-  var act = just_fallen(each(0, 1, 2, 5, 12, 40), each(:inward, :outward))
+  var act = act_after(9, laps: each(0, 1, 2, 5, 12, 40))
+  ride_until(edit act, :player(each(:inward, :outward)), it => it.has_fallen())
   act.advance(duration_ms, :player(:straight))
   figures = act.figures()
   camera = side_view.frame_everyone(figures, each(0.7, 1.1, 2.5))

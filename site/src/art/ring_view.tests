@@ -1,7 +1,7 @@
-import ../helpers { TowerHumps, check_tower_frames }
 import ../playbill { Show }
 import ../ride { Steer }
 import ../ring { RingNumber }
+import ../testing/acts { TowerHumps, check_tower_frames }
 
 fn expect_top_head(act: Act) {
   face = act.figures()[act.ride.acrobats()].face()

@@ -1,19 +1,14 @@
-import ../helpers { TowerHumps, check_tower_frames }
 import ../playbill { Show }
 import ../ride { Steer }
 import ../ring { RingNumber }
+import ../testing/acts { TowerHumps, act_after, check_tower_frames, ride_until }
 
-// An act whose newest acrobat has landed.
-fn with_tower(acrobats: Int) -> Act {
-  var act = Act(1)
-  while act.ride.humps < 32 * acrobats + 2 { act.advance(100.0, :understudy) }
-
-  act
-}
+// This far into a lap, the newest acrobat has landed.
+const leap_humps = 2
 
 test "wherever the wheels are small, the whole close-up is in the picture, and clear of them" {
   acrobats = each(0..=12)
-  act = with_tower(acrobats)
+  act = act_after(1, laps: acrobats, humps: leap_humps)
   for percent in 60..=300 {
     (camera, close_up) = frame(act, F64(percent) / 100.0)
     expect camera.left < -wheelbase - 0.71 and camera.right > 0.71 and camera.bottom < 0.0
@@ -25,7 +20,7 @@ test "wherever the wheels are small, the whole close-up is in the picture, and c
 }
 
 test "a picture of any shape shows two whole matching humps beyond the front axle, all the time" {
-  var act = with_tower(each(0, 2, 3, 10))
+  var act = act_after(1, laps: each(0, 2, 3, 10), humps: leap_humps)
   for _ in 0..40 {
     act.advance(16.0, :understudy)
     next = act.road().humps.first_where(it => it.left > 0.0) else panic("there's no road ahead")
@@ -37,7 +32,7 @@ test "a picture of any shape shows two whole matching humps beyond the front axl
 }
 
 test "the side view has room for ten acrobats" {
-  act = with_tower(each(0..=10))
+  act = act_after(1, laps: each(0..=10), humps: leap_humps)
   (camera, _) = frame(act, each(0.7, 1.6, 3.0))
   for figure in act.figures() { expect figure.perch().y + 0.5 < camera.top }
 }
@@ -73,9 +68,8 @@ test "the top head stays in a narrow side view when two acrobats sway far back" 
 }
 
 test "the road reaches the edge of a very wide screen, for a rider who is making for the curb" {
-  var act = with_tower(7)
-  while not act.ride.has_fallen() { act.advance(100.0, :player(:inward)) }
-
+  var act = act_after(1, laps: 7, humps: leap_humps, frame_ms: 100.0)
+  ride_until(edit act, :player(:inward), it => it.has_fallen(), frame_ms: 100.0)
   (camera, _) = frame(act, 4.7)
   expect act.road().humps.any(hump => hump.right() > camera.right)
 }
@@ -83,9 +77,7 @@ test "the road reaches the edge of a very wide screen, for a rider who is making
 type Humps = Int where 0 <= it < 31 * 32
 
 fn expect_full_road(number: RingNumber, smooth_humps: Humps, astray: Steer) {
-  var act = Act(number)
-  while act.ride.humps < smooth_humps { act.advance(100.0, :understudy) }
-
+  var act = act_after(number, humps: smooth_humps, frame_ms: 100.0)
   while not act.is_frozen() {
     act.advance(200.0, :player(astray))
 
