@@ -1,13 +1,16 @@
 import test_tabs { BrowserTab, css, wait }
 import ./art/ink
 import ./band { Speaker }
-import ./helpers { Silence, fall_off, ink_at, open_show, set_off, text_of }
+import ./helpers { Silence, fall_off, open_show, set_off, text_of }
+import ./point { Point }
+import ./testing/canvas { sheet_lens }
 
 with test_tabs, Speaker = Silence {}
 
 // The inks along the line on which the star's name is printed.
 fn name_inks(tab: BrowserTab) -> List<Text> {
-  List.filled_by(20, step => ink_at(tab, "#poster", 0.1 + 0.01 * F64(step), 0.125))
+  sheet = sheet_lens(tab)
+  List.filled_by(20, step => sheet.ink_at(Point(F64(step) - 40.0, 122.5)))
 }
 
 test "a tumble freezes into a poster of that ride, which can be signed and saved" {
@@ -90,7 +93,8 @@ test "a poster that was closed by Escape can still be seen" {
 
 // What the poster says, how the ride is hailed, and the inks up the middle of the tumble.
 fn read_poster(tab: BrowserTab) -> (Text, Text, List<Text>) {
-  inks = List.filled_by(20, step => ink_at(tab, "#poster", 0.5, 0.3 + 0.025 * F64(step)))
+  sheet = sheet_lens(tab)
+  inks = List.filled_by(20, step => sheet.ink_at(Point(0.0, 98.0 - 3.5 * F64(step))))
   (tab.name_of(css("#poster")), text_of(tab, "dialog h2"), inks)
 }
 

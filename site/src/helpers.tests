@@ -47,19 +47,6 @@ pub fn percent_in_style(tab: BrowserTab, selector: Str) -> F64 {
   amount.cut('%').0.trim().to_float() else panic("can't read {style}")
 }
 
-// The ink at a point of a canvas, where `x` and `y` are shares of its width and height.
-pub fn ink_at(tab: BrowserTab, selector: Str, x: F64, y: F64) -> Text {
-  box = tab.bounding_box(css(selector))
-  color = tab.color_at(css(selector), x * box.width, y * box.height)
-  "#{color.r.hex(2)}{color.g.hex(2)}{color.b.hex(2)}"
-}
-
-// The front axle's pixel in the side view, where `scale` is in pixels to a side. The view is
-// centered between the wheels, unless that would leave under 3.1 matching humps ahead.
-pub fn front_axle_x(width: F64, scale: F64) -> F64 {
-  min(width / 2.0 + 0.8814 * scale, width - 3.1 * 0.8814 * scale)
-}
-
 // Rides as a player would, by reading the cue and pressing the key that it asks for.
 pub fn obey_cue(tab: BrowserTab, tenths: Int) {
   for _ in 0..tenths {

@@ -1,31 +1,21 @@
-// These read the canvases back, and compare them with an act that was steered in the same way.
+// These read the canvases back. Most compare them with an act that was steered in the same way.
 import test_tabs { BrowserTab, css, wait }
 import ./act { Act }
 import ./art/ink { black, gold, maroon, paper, red, straw }
-import ./art/side_view
 import ./band { Speaker }
 import ./helpers {
-  Silence, fall_off, front_axle_x, ink_at, needle, open_show, ride_and_pause, ride_by_keys, set_off,
-  text_of,
+  Silence, fall_off, needle, open_show, ride_and_pause, ride_by_keys, set_off, text_of,
 }
 import ./point { Point, mix }
 import ./ride { Steer }
 import ./ring { Ring }
 import ./road { Hump, Road, Wheel, level, wheelbase }
 import ./steering
-
-with test_tabs, Speaker = Silence {}
-
-// Where a scene should be on a canvas. `origin` is the pixel of the scene's own origin, `scale` is
-// in pixels to a side, and the scene shows from `left` to `right`.
-data Lens { tab: BrowserTab, canvas: Text, origin: Point, scale: F64, left: F64, right: F64 }
-
-fn Lens.ink_at(self, spot: Point) -> Text {
-  color = @tab.color_at(css(@canvas), @origin.x + @scale * spot.x, @origin.y - @scale * spot.y)
-  "#{color.r.hex(2)}{color.g.hex(2)}{color.b.hex(2)}"
+import ./testing/canvas {
+  Lens, close_up_lens, on_floor, plate_lens, ring_lens, side_extent, side_lens,
 }
 
-fn Lens.shows(self, x: F64, margin: F64) -> Bool { @left + margin < x < @right - margin }
+with test_tabs, Speaker = Silence {}
 
 // A small window is quick to draw. Measuring it moves the test to Chromium before any riding is
 // done.
@@ -42,45 +32,16 @@ fn look_closely(tab: BrowserTab, width: Int, height: Int) {
   wait(200ms)
 }
 
-data Extent { width: F64, height: F64 }
-
-// The side view's size after `look_closely`. This goes by the canvas's own pixels, as `color_at`
-// does, since under test a narrow window's `bounding_box` can differ from them by a line of text.
-fn side_extent(tab: BrowserTab) -> Extent {
-  sizes = ["width", "height"].map(name => {
-    tab.attribute(css(".side-view canvas"), name)?.to_float() else panic("there's no {name}")
-  })
-
-  Extent { width: sizes[0] / 2.0, height: sizes[1] / 2.0 }
-}
-
-// The side view starts 0.48 below the dips.
-fn side_lens(tab: BrowserTab, sides_high: F64) -> Lens {
-  box = side_extent(tab)
-  scale = box.height / sides_high
-  origin = Point(front_axle_x(box.width, scale), box.height - 0.48 * scale)
-  (left, right) = (-origin.x / scale, (box.width - origin.x) / scale)
-  Lens { tab, canvas: ".side-view canvas", origin, scale, left, right }
-}
-
-// The close-up is a square near the top left. It's 2.2 sides wide, and centered on the front wheel.
-fn close_up_lens(tab: BrowserTab) -> Lens {
-  box = side_extent(tab)
-  size = min(0.32 * box.width, 0.5 * box.height)
-  scale = size / 2.2
-  origin = Point(0.58 * size, 0.09 * box.height + size - 0.48 * scale)
-  Lens { tab, canvas: ".side-view canvas", origin, scale, left: -1.1, right: 1.1 }
-}
-
 // The inks at the foot of the humps under the bicycle.
-fn hump_inks(tab: BrowserTab) -> List<Text> {
-  [0.45, 0.5, 0.55].map(x => ink_at(tab, ".side-view canvas", x, 0.9))
+fn hump_inks(lens: Lens) -> List<Text> {
+  [0.45, 0.5, 0.55].map(share => lens.ink_at(Point(mix(lens.left, lens.right, share), -0.08)))
 }
 
 test "the understudy rides over gold humps until the player is ready" {
   tab = open_show()
   wait(3s)
-  expect hump_inks(tab).has(gold) and not hump_inks(tab).has(red)
+  inks = hump_inks(side_lens(tab))
+  expect inks.has(gold) and not inks.has(red)
   expect tab.is_focused("Ride!")
 }
 
@@ -91,14 +52,8 @@ test "straying turns the humps red, and the gauge says to swing the other way" {
   tab.key_down(key)
   wait(3s)
   expect needle(tab) == end and text_of(tab, ".cue") == cue
-  expect hump_inks(tab).has(red) and not hump_inks(tab).has(gold)
-}
-
-// The first dip is under the front hub as a ride starts, and the others pass through there.
-fn is_star_under_front_hub(tab: BrowserTab) -> Bool {
-  box = tab.bounding_box(css(".side-view canvas"))
-  x = front_axle_x(box.width, box.height / 4.0) / box.width
-  ink_at(tab, ".side-view canvas", x, 0.9575) == gold
+  inks = hump_inks(side_lens(tab))
+  expect inks.has(red) and not inks.has(gold)
 }
 
 test "only a dip that caught its corner gets a star" {
@@ -106,24 +61,22 @@ test "only a dip that caught its corner gets a star" {
   tab = open_show()
   tab.click("Ride!")
   wait(500ms)
-  expect is_star_under_front_hub(tab)
+
+  // The first dip is under the front hub as a ride starts, and the others pass through there.
+  (lens, under_front_hub) = (side_lens(tab), Point(0.0, -0.31))
+  expect lens.ink_at(under_front_hub) == gold
   tab.key_down("right")
   wait(3s)
   for _ in 0..20 {
     wait(100ms)
-    expect not is_star_under_front_hub(tab)
+    expect lens.ink_at(under_front_hub) != gold
   }
 }
 
-// The side view is 4 sides high, and starts 0.48 below the dips. A hub is gold with a black pin.
-fn hubs_are_level(tab: BrowserTab) -> Bool {
-  box = tab.bounding_box(css(".side-view canvas"))
-  y = 1.0 - (0.48 + 0.7071) / 4.0
-  scale = box.height / 4.0
-  [-1.7627, 0.0].all(offset => {
-    x = (front_axle_x(box.width, scale) + offset * scale) / box.width
-    inks = [y - 0.012, y, y + 0.012].map(it => ink_at(tab, ".side-view canvas", x, it))
-    inks == [gold, black, gold]
+// A hub is gold with a black pin.
+fn hubs_are_level(lens: Lens) -> Bool {
+  [-1.7627, 0.0].all(x => {
+    [0.048, 0.0, -0.048].map(up => lens.ink_at(Point(x, 0.7071 + up))) == [gold, black, gold]
   })
 }
 
@@ -131,13 +84,13 @@ test "the hubs are drawn dead level on the smooth line, and not off it" {
   tab = open_show()
   for _ in 0..12 {
     wait(200ms)
-    expect hubs_are_level(tab)
+    expect hubs_are_level(side_lens(tab))
   }
 
   set_off(tab)
   tab.key_down("right")
   wait(4s)
-  expect not hubs_are_level(tab)
+  expect not hubs_are_level(side_lens(tab))
 }
 
 // Each hump has its true height, and is gold just if it's within 4% of a side. The red ones that
@@ -239,7 +192,7 @@ test "a stray's misfits show in the humps, the wheels, the words and the ribbon"
   tab = open_small()
   act = ride_and_pause(tab, ride => if ride.humps < 6 { astray } else { none })
   look_closely(tab, 1400, 660)
-  expect expect_scene(side_lens(tab, 4.0), act) > 0.05
+  expect expect_scene(side_lens(tab), act) > 0.05
 }
 
 test "a slight miss shows in the side view, even on the gold humps that follow it" {
@@ -254,7 +207,7 @@ test "a slight miss shows in the side view, even on the gold humps that follow i
   clinks = act.road().humps.filter(it => it.number is 1..=2).map(it => it.crossing)
   expect clinks[0].exit == 409 and clinks[1].length <= 10_400 and clinks[1].exit != 0
   look_closely(tab, 1400, 660)
-  _ = expect_scene(side_lens(tab, 4.0), act)
+  _ = expect_scene(side_lens(tab), act)
 }
 
 test "as a Gala starts, the third hump is red, and tells whether it's too long or too short" {
@@ -263,7 +216,7 @@ test "as a Gala starts, the third hump is red, and tells whether it's too long o
   tab = open_small(address: "/?ring={number}&show=gala")
   tab.click("Ride!")
   look_closely(tab, 1400, 660)
-  lens = side_lens(tab, 4.0)
+  lens = side_lens(tab)
   humps = Act(number, show: :gala).road().humps.filter(it => it.number is 0..=2)
   expect humps.map(it => lens.ink_at(Point(it.left + 0.1, -0.1))) == [gold, gold, red]
   expect humps.map(it => lens.sign_on(it)) == ["", "", sign]
@@ -287,7 +240,7 @@ test "on a narrow phone, each minus ahead is half a side wide, and has red above
 
   // The picture is 8.2 matching humps wide.
   box = side_extent(tab)
-  lens = side_lens(tab, 8.2 * 0.8814 * box.height / box.width)
+  lens = side_lens(tab, sides_high: 8.2 * 0.8814 * box.height / box.width)
   ahead = act.road().humps.filter(it => it.left > 0.0 and lens.shows(it.middle(), 0.26))
   expect ahead.size == 3
   for hump in ahead {
@@ -319,22 +272,13 @@ test "under a tall tower, the close-up shows the front wheel meeting the road" {
 
   expect act.ride.acrobats() == 3 and act.ride.wobble > 0
   look_closely(tab, 1280, 800)
-  expect expect_scene(side_lens(tab, 6.7), act) > 0.05
+  expect expect_scene(side_lens(tab, sides_high: 6.7), act) > 0.05
 
   (lens, road) = (close_up_lens(tab), act.road())
   expect_humps(lens, road)
   expect_wheel(lens, road, road.wheel_at(0.0))
   expect_verdicts(lens, road)
   expect lens.ink_at(Point(0.9, level)) == maroon
-}
-
-// The plate is 88 by 76, and 37 from the top of a sheet that is 100 wide.
-fn poster_lens(tab: BrowserTab, act: Act) -> Lens {
-  unit = tab.bounding_box(css("#poster")).width / 100.0
-  camera = side_view.frame_everyone(act.figures(), 88.0 / 76.0)
-  scale = 76.0 * unit / camera.height()
-  origin = Point(50.0 * unit + scale * wheelbase / 2.0, 113.0 * unit - 0.48 * scale)
-  Lens { tab, canvas: "#poster", origin, scale, left: camera.left, right: camera.right }
 }
 
 test "the poster shows the frozen tumble, over the very clunks that caused it" {
@@ -346,40 +290,23 @@ test "the poster shows the frozen tumble, over the very clunks that caused it" {
   set_off(tab)
   fall_off(tab)
   look_closely(tab, 1280, 800)
-  lens = poster_lens(tab, act)
+  lens = plate_lens(tab, act)
   expect_troupe(lens, act)
   expect_humps(lens, act.road())
   expect_verdicts(lens, act.road())
   expect_wheel(lens, act.road(), act.bicycle().front)
 }
 
-// A point of the ring's floor. Angles go counterclockwise from the near side.
-fn on_floor(angle: F64, radius: Int) -> Point {
-  Point(angle.sin(), -0.72 * angle.cos()).times(F64(radius) / 220.0)
-}
-
-fn ring_lens(tab: BrowserTab) -> Lens {
-  box = tab.bounding_box(css(".ring-view canvas"))
-  scale = box.width / 14.6
-  origin = Point(box.width / 2.0, box.height - 5.8 * scale)
-  Lens { tab, canvas: ".ring-view canvas", origin, scale, left: -7.3, right: 7.3 }
-}
-
-// The ink on the ring's floor where the smooth line meets a hump.
-fn ink_on_line(tab: BrowserTab, hump: Int) -> Text {
-  box = tab.bounding_box(css(".ring-view canvas"))
-  (angle, reach) = (Ring(1).dip_angles(0)[hump], F64(Ring(1).line_at(hump)) / 220.0)
-  up = (5.8 - 0.72 * reach * angle.cos()) / 14.6 * box.width / box.height
-  ink_at(tab, ".ring-view canvas", 0.5 + reach * angle.sin() / 14.6, 1.0 - up)
-}
+// Where the smooth line of ring 1 meets a hump.
+fn on_line(hump: Int) -> Point { on_floor(Ring(1).dip_angles(0)[hump], Ring(1).line_at(hump)) }
 
 test "the ring shows the smooth line only where it has been found" {
   tab = open_show()
   wait(8s)
-  expect [2, 5, 8].all(hump => ink_on_line(tab, hump) == gold)
-  expect ink_on_line(tab, 26) != gold
+  expect [2, 5, 8].all(hump => ring_lens(tab).ink_at(on_line(hump)) == gold)
+  expect ring_lens(tab).ink_at(on_line(26)) != gold
   set_off(tab)
-  expect ink_on_line(tab, 5) != gold
+  expect ring_lens(tab).ink_at(on_line(5)) != gold
 }
 
 test "the ring shows where the rider is, and a dot for each hump that strayed" {
@@ -417,7 +344,7 @@ test "a Gala's pictures show its tenth lap's layout and whole tower, and its pos
   ride_to(tab, edit act, 298)
   tab.press("p")
   look_closely(tab, 1280, 800)
-  expect_troupe(side_lens(tab, 12.1), act)
+  expect_troupe(side_lens(tab, sides_high: 12.1), act)
 
   // The stars are those of this lap alone, and the wedges are this lap's.
   (lens, dips) = (ring_lens(tab), act.ride.ring.dip_angles(288))
@@ -440,7 +367,7 @@ test "a Gala's pictures show its tenth lap's layout and whole tower, and its pos
   wait(2s)
   look_closely(tab, 1280, 800)
   expect tab.is_visible("A triumph!") and act.figures().size == 11
-  poster = poster_lens(tab, act)
+  poster = plate_lens(tab, act)
   expect_troupe(poster, act)
 
   // The humps past the finish would be red, but the poster has only gold ones, with no sign.
