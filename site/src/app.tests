@@ -1,11 +1,11 @@
 // These test the page as a whole.
-import test_tabs { BrowserTab, open_tab, wait }
-import ./helpers { Silence, fall_off, open_show, set_off, text_of }
+import test_tabs { BrowserTab, wait }
+import ./testing/page { Silence, fall_off, open_page, set_off, text_of }
 
 with test_tabs
 
 test "the record and the stage name go with the player to another ring" with Speaker = Silence {} {
-  tab = open_show()
+  tab = open_page("/?ring=1")
   set_off(tab)
   fall_off(tab)
   longest = text_of(tab, "#humps")
@@ -20,7 +20,6 @@ test "the record and the stage name go with the player to another ring" with Spe
 
 // Changes all that the browser keeps, and gives what the page shows while the bicycle is moving.
 fn screens_while_riding(tab: BrowserTab) -> List<Text> {
-  tab.set_frame_rate(10)
   set_off(tab)
   tab.press("m")
   wait(2s)
@@ -33,13 +32,13 @@ fn screens_while_riding(tab: BrowserTab) -> List<Text> {
 }
 
 test "a ride looks just the same in a browser that can't save anything" with Speaker = Silence {} {
-  usual = screens_while_riding(open_tab("/?ring=1"))
-  full = open_tab("/?ring=1", browser: "full")
+  usual = screens_while_riding(open_page("/?ring=1"))
+  full = open_page("/?ring=1", browser: "full")
   full.set_storage_full(true)
   expect screens_while_riding(full) == usual
 }
 
 test "the page survives a visitor who presses everything" {
   set_time_limit(120s)
-  open_show().run_random_steps(40)
+  open_page("/?ring=1").run_random_steps(40)
 }

@@ -1,10 +1,10 @@
 import test_tabs { wait }
-import ./helpers { Silence, obey_cue, open_show, set_off, text_of }
+import ./testing/page { Silence, obey_cue, open_page, set_off, text_of }
 
 with test_tabs
 
 test "the band can be silenced by its button or its key, and stays so" with Speaker = Silence {} {
-  tab = open_show()
+  tab = open_page("/?ring=1")
   tab.click("Turn sound off")
   tab.reload()
   set_off(tab)
@@ -16,7 +16,7 @@ test "the band can be silenced by its button or its key, and stays so" with Spea
 }
 
 test "muting a browser that can't save leaves the handlebars clear" with Speaker = Silence {} {
-  tab = open_show()
+  tab = open_page("/?ring=1")
   tab.set_storage_full(true)
   set_off(tab)
   tab.press("m")
@@ -26,7 +26,7 @@ test "muting a browser that can't save leaves the handlebars clear" with Speaker
 // A panic in the band would fail this. The script test/sound.mjs checks what is heard.
 test "the real speaker gets through a tune, a stray and a hidden tab" {
   set_time_limit(120s)
-  tab = open_show()
+  tab = open_page("/?ring=1")
   set_off(tab)
   obey_cue(tab, 15)
   tab.key_down(each("left", "right"))

@@ -1,15 +1,15 @@
 import test_tabs { css, wait }
 import ./band { Speaker }
-import ./helpers {
-  Silence, obey_cue, open_show, percent_in_style, ride_and_pause, set_off, text_of,
-}
 import ./ride { Steer }
+import ./testing/page {
+  Silence, obey_cue, open_page, percent_in_style, ride_and_pause, set_off, text_of,
+}
 
 with test_tabs, Speaker = Silence {}
 
 test "a lap that obeys the cue is free of wobble, and earns an acrobat and better billing" {
   set_time_limit(120s)
-  tab = open_show()
+  tab = open_page("/?ring=1")
   expect text_of(tab, "h1") == "The Great Square Wheel Ride"
   set_off(tab)
 
@@ -25,7 +25,7 @@ test "a lap that obeys the cue is free of wobble, and earns an acrobat and bette
 }
 
 test "each of the worst clunks adds six percent to a lone rider's wobble" {
-  tab = open_show()
+  tab = open_page("/?ring=1")
   set_off(tab)
   tab.key_down("left")
   var readings = List<(Int, Int)>()
@@ -41,7 +41,7 @@ test "each of the worst clunks adds six percent to a lone rider's wobble" {
 }
 
 test "the smallest clink shows on the wobble bar" {
-  tab = open_show()
+  tab = open_page("/?ring=1")
   act = ride_and_pause(tab, ride => if ride.wobble == 0 { Steer.straight } else { none })
   expect act.ride.wobble == 818
   expect tab.attribute(css(".wobble"), "aria-valuenow") == "1"

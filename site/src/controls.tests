@@ -1,6 +1,6 @@
 import test_tabs { becomes_true, css, wait }
 import ./band { Speaker }
-import ./helpers { Silence, needle, open_show, set_off, text_of }
+import ./testing/page { Silence, needle, open_page, set_off, text_of }
 
 with test_tabs, Speaker = Silence {}
 
@@ -16,7 +16,7 @@ test "each key swings the way that the player is told" {
     ("d", "Out", 100.0),
   )
 
-  tab = open_show()
+  tab = open_page("/?ring=1")
   set_off(tab)
   tab.key_down(key)
   wait(2s)
@@ -27,7 +27,7 @@ test "each key swings the way that the player is told" {
 
 test "each button swings the way that it says" {
   (button, end) = each(("Swing in", 0.0), ("Swing out", 100.0))
-  tab = open_show()
+  tab = open_page("/?ring=1")
   set_off(tab)
   tab.hover(button)
   tab.pointer_down()
@@ -36,7 +36,7 @@ test "each button swings the way that it says" {
 }
 
 test "the latest key steers, and the earlier one takes over when it's let go" {
-  tab = open_show()
+  tab = open_page("/?ring=1")
   set_off(tab)
   tab.key_down("left")
   tab.key_down("right")
@@ -48,7 +48,7 @@ test "the latest key steers, and the earlier one takes over when it's let go" {
 }
 
 test "a finger steers until it lifts, even off the button, or is interrupted" {
-  tab = open_show()
+  tab = open_page("/?ring=1")
   set_off(tab)
   tab.finger_down("Swing out", 20.0, 20.0)
   tab.finger_move("Swing out", 20.0, -200.0)
@@ -59,7 +59,7 @@ test "a finger steers until it lifts, even off the button, or is interrupted" {
 }
 
 test "a button that is held until the poster covers it doesn't steer the next ride" {
-  tab = open_show()
+  tab = open_page("/?ring=1")
   set_off(tab)
   is_finger = each(true, false)
   tab.hover("Swing in")
@@ -72,7 +72,7 @@ test "a button that is held until the poster covers it doesn't steer the next ri
 }
 
 test "a shortcut of the browser's doesn't grab the handlebars" {
-  tab = open_show()
+  tab = open_page("/?ring=1")
   for keys in ["ctrl+d", "alt+d", "meta+a"] { tab.press(keys) }
   expect tab.is_visible("Ride!")
   tab.press("d")
@@ -80,7 +80,7 @@ test "a shortcut of the browser's doesn't grab the handlebars" {
 }
 
 test "the ride stays paused while P is held" {
-  tab = open_show()
+  tab = open_page("/?ring=1")
   set_off(tab)
   tab.key_down("p")
   tab.key_repeat("p")
@@ -89,7 +89,7 @@ test "the ride stays paused while P is held" {
 
 test "no key does more for being held until it repeats" {
   set_time_limit(120s)
-  tab = open_show()
+  tab = open_page("/?ring=1")
   tab.click("Ride!")
   letters = "a b c d e f g h i j k l m n o p q r s t u v w x y z"
   for key in "{letters} left right up down escape".words() {

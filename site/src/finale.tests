@@ -1,9 +1,9 @@
 import test_tabs { BrowserTab, css, wait }
 import ./art/ink
 import ./band { Speaker }
-import ./helpers { Silence, fall_off, open_show, set_off, text_of }
 import ./point { Point }
 import ./testing/canvas { sheet_lens }
+import ./testing/page { Silence, fall_off, open_page, set_off, text_of }
 
 with test_tabs, Speaker = Silence {}
 
@@ -15,7 +15,7 @@ fn name_inks(tab: BrowserTab) -> List<Text> {
 
 test "a tumble freezes into a poster of that ride, which can be signed and saved" {
   set_time_limit(120s)
-  tab = open_show()
+  tab = open_page("/?ring=1")
   set_off(tab)
   fall_off(tab)
   humps = text_of(tab, "#humps")
@@ -38,7 +38,7 @@ test "a tumble freezes into a poster of that ride, which can be signed and saved
 }
 
 test "riding again starts afresh, and the next poster is already signed" {
-  tab = open_show()
+  tab = open_page("/?ring=1")
   set_off(tab)
   fall_off(tab)
   tab.type("Your stage name", "madame pad")
@@ -54,7 +54,7 @@ test "riding again starts afresh, and the next poster is already signed" {
 test "the poster offers the same ring, a link to it, or a new one, all in the same show" {
   set_time_limit(120s)
   (query, title) = each(("&show=matinee", "Matinée"), ("", "Evening"), ("&show=gala", "Gala"))
-  tab = open_show(address: "/?ring=77{query}")
+  tab = open_page("/?ring=77{query}")
   set_off(tab)
   fall_off(tab)
   tab.click("Copy link to this ring")
@@ -70,7 +70,7 @@ test "the poster offers the same ring, a link to it, or a new one, all in the sa
 }
 
 test "the poster says when the browser couldn't save" {
-  tab = open_show()
+  tab = open_page("/?ring=1")
   set_off(tab)
   is_record_lost = each(true, false)
   tab.set_storage_full(is_record_lost)
@@ -84,7 +84,7 @@ test "the poster says when the browser couldn't save" {
 }
 
 test "a poster that was closed by Escape can still be seen" {
-  tab = open_show()
+  tab = open_page("/?ring=1")
   set_off(tab)
   fall_off(tab)
   tab.press_in("Your stage name", "escape")
@@ -102,7 +102,7 @@ type Slip = key(Str) | click_outside | look_away
 
 test "until the next ride, no slip of the hand takes the poster away" {
   set_time_limit(120s)
-  tab = open_show()
+  tab = open_page("/?ring=1")
   set_off(tab)
   fall_off(tab)
   tab.type("Your stage name", "Zoé")
@@ -130,7 +130,7 @@ test "until the next ride, no slip of the hand takes the poster away" {
 }
 
 test "holding Enter on See poster doesn't go on to press Ride again" {
-  tab = open_show()
+  tab = open_page("/?ring=1")
   set_off(tab)
   fall_off(tab)
   tab.press("escape")
@@ -144,7 +144,7 @@ test "holding Enter on See poster doesn't go on to press Ride again" {
 }
 
 test "holding Enter on Change show doesn't go on to ride, which would lose the poster" {
-  tab = open_show()
+  tab = open_page("/?ring=1")
   set_off(tab)
   fall_off(tab)
   tab.focus("Change show")

@@ -1,16 +1,16 @@
 import test_tabs { BrowserTab, becomes_true, css, wait }
 import ./act { Act }
 import ./band { Speaker }
-import ./helpers {
-  Silence, needle, obey_cue, open_show, percent_in_style, ride_by_keys, set_off, text_of,
-}
 import ./ride { Steer }
+import ./testing/page {
+  Silence, needle, obey_cue, open_page, percent_in_style, ride_by_keys, set_off, text_of,
+}
 
 with test_tabs, Speaker = Silence {}
 
 test "the diamond is on the gold just when the cue asks for no steering" {
   set_time_limit(120s)
-  tab = open_show()
+  tab = open_page("/?ring=1")
   set_off(tab)
   reach = percent_in_style(tab, ".notch") / 2.0
   expect reach.is_near(50.0 * 400.0 / 3000.0, 0.001)
@@ -35,7 +35,7 @@ const shut: (Text, Bool) = (" | Watch the road", false)
 
 test "a Gala's curtain opens as the wheel rolls onto a hump that will end in a miss" {
   (number, cue) = each((412, "← Swing in!"), (77, "Swing out! →"))
-  tab = open_show(address: "/?ring={number}&show=gala")
+  tab = open_page("/?ring={number}&show=gala")
   tab.click("Ride!")
   expect read_gauge(tab) == ("Ready… | Watch the road", false)
   wait(1s)
@@ -50,7 +50,7 @@ test "a Gala's curtain opens as the wheel rolls onto a hump that will end in a m
 }
 
 test "a Gala's curtain stays open until the wheel is on a hump with no miss at either end" {
-  tab = open_show(address: "/?ring=412&show=gala")
+  tab = open_page("/?ring=412&show=gala")
   var act = Act(412, show: :gala)
   set_off(tab)
   ride_by_keys(tab, edit act, ride => if ride.humps < 2 { Steer.straight } else { none })
@@ -71,7 +71,7 @@ test "a Gala's curtain stays open until the wheel is on a hump with no miss at e
 }
 
 test "a Matinée and an Evening have no curtain" {
-  tab = open_show(address: each("/?ring=412", "/?ring=412&show=matinee"))
+  tab = open_page(each("/?ring=412", "/?ring=412&show=matinee"))
   set_off(tab)
   wait(200ms)
   expect read_gauge(tab) == ("Pure silk!", true)
@@ -79,7 +79,7 @@ test "a Matinée and an Evening have no curtain" {
 
 test "a flawless Gala never opens the curtain, and ends in a poster of triumph" {
   set_time_limit(10m)
-  tab = open_show(address: "/?ring=412&show=gala")
+  tab = open_page("/?ring=412&show=gala")
   var act = Act(412, show: :gala)
   set_off(tab)
   always(

@@ -1,7 +1,7 @@
 // Every screen has to fit its window. These test style.css, in each of its layouts.
 import test_tabs { BrowserTab, becomes_true, css, wait }
 import ./band { Speaker }
-import ./helpers { Silence, fall_off, open_phone, open_show, set_off, text_of }
+import ./testing/page { Device, Silence, fall_off, open_page, set_off, text_of }
 
 with test_tabs, Speaker = Silence {}
 
@@ -16,7 +16,7 @@ fn is_on_screen(tab: BrowserTab, target: Str, width: Int, height: Int) -> Bool {
 
 test "the ride and its poster fit a phone, either way up" {
   (width, height) = each((360, 660), (800, 360))
-  tab = open_show()
+  tab = open_page("/?ring=1")
   tab.resize(width, height)
   expect is_on_screen(tab, css("button, canvas"), width, height)
   expect not tab.overflows_horizontally(css("html, .scoreboard, .gauge"))
@@ -26,7 +26,7 @@ test "the ride and its poster fit a phone, either way up" {
 }
 
 test "the gauge keeps off the steering buttons on a small phone that's on its side" {
-  tab = open_show()
+  tab = open_page("/?ring=1")
   tab.resize(568, 320)
   expect not tab.bounding_box(css(".track")).overlaps(tab.bounding_box("Swing out"))
 }
@@ -34,7 +34,7 @@ test "the gauge keeps off the steering buttons on a small phone that's on its si
 test "a ride fits a small phone on its side, under its address bar" {
   set_time_limit(120s)
   (width, height) = each((740, 280), (568, 260))
-  tab = open_show(address: each("/?ring=412", "/?ring=412&show=gala"))
+  tab = open_page(each("/?ring=412", "/?ring=412&show=gala"))
   tab.resize(width, height)
   set_off(tab)
   expect becomes_true(15s, () => text_of(tab, "#humps") == "14")
@@ -82,9 +82,8 @@ test "every part of the show has room of its own, in a window of any shape" {
   set_time_limit(4m)
 
   // A touch screen has taller buttons.
-  tab = if each(false, true) { open_phone(400, 400) } else { open_show() }
-  tab.visit(each("/?ring=1", "/?ring=8888&show=gala"))
-  tab.set_frame_rate(10)
+  device = each(Device.desktop, Device.phone(400, 400))
+  tab = open_page(each("/?ring=1", "/?ring=8888&show=gala"), device: device)
   welcome = bad_windows(tab, ".tickets button, .placard > *, .lever", ".side-view")
 
   // This brings up the longest cue.

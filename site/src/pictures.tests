@@ -1,11 +1,8 @@
 // These read the canvases back. Most compare them with an act that was steered in the same way.
-import test_tabs { BrowserTab, css, wait }
+import test_tabs { BrowserTab, wait }
 import ./act { Act }
 import ./art/ink { black, gold, maroon, paper, red, straw }
 import ./band { Speaker }
-import ./helpers {
-  Silence, fall_off, needle, open_show, ride_and_pause, ride_by_keys, set_off, text_of,
-}
 import ./point { Point, mix }
 import ./ride { Steer }
 import ./ring { Ring }
@@ -14,17 +11,11 @@ import ./steering
 import ./testing/canvas {
   Lens, close_up_lens, on_floor, plate_lens, ring_lens, side_extent, side_lens,
 }
+import ./testing/page {
+  Silence, fall_off, needle, open_page, ride_and_pause, ride_by_keys, set_off, text_of,
+}
 
 with test_tabs, Speaker = Silence {}
-
-// A small window is quick to draw. Measuring it moves the test to Chromium before any riding is
-// done.
-fn open_small(address: Str = "/?ring=1") -> BrowserTab {
-  tab = open_show(address: address)
-  tab.resize(400, 330)
-  _ = tab.bounding_box(css("main"))
-  tab
-}
 
 // A sharp screen gives even a thin stroke some pixels of pure ink.
 fn look_closely(tab: BrowserTab, width: Int, height: Int) {
@@ -38,7 +29,7 @@ fn hump_inks(lens: Lens) -> List<Text> {
 }
 
 test "the understudy rides over gold humps until the player is ready" {
-  tab = open_show()
+  tab = open_page("/?ring=1")
   wait(3s)
   inks = hump_inks(side_lens(tab))
   expect inks.has(gold) and not inks.has(red)
@@ -47,7 +38,7 @@ test "the understudy rides over gold humps until the player is ready" {
 
 test "straying turns the humps red, and the gauge says to swing the other way" {
   (key, end, cue) = each(("right", 100.0, "← Swing in!"), ("a", 0.0, "Swing out! →"))
-  tab = open_show()
+  tab = open_page("/?ring=1")
   set_off(tab)
   tab.key_down(key)
   wait(3s)
@@ -58,7 +49,7 @@ test "straying turns the humps red, and the gauge says to swing the other way" {
 
 test "only a dip that caught its corner gets a star" {
   set_time_limit(120s)
-  tab = open_show()
+  tab = open_page("/?ring=1")
   tab.click("Ride!")
   wait(500ms)
 
@@ -81,7 +72,7 @@ fn hubs_are_level(lens: Lens) -> Bool {
 }
 
 test "the hubs are drawn dead level on the smooth line, and not off it" {
-  tab = open_show()
+  tab = open_page("/?ring=1")
   for _ in 0..12 {
     wait(200ms)
     expect hubs_are_level(side_lens(tab))
@@ -189,7 +180,7 @@ fn expect_scene(lens: Lens, act: Act) -> F64 {
 test "a stray's misfits show in the humps, the wheels, the words and the ribbon" {
   set_time_limit(120s)
   astray = each(Steer.inward, Steer.outward)
-  tab = open_small()
+  tab = open_page("/?ring=1", device: :small_window)
   act = ride_and_pause(tab, ride => if ride.humps < 6 { astray } else { none })
   look_closely(tab, 1400, 660)
   expect expect_scene(side_lens(tab), act) > 0.05
@@ -197,7 +188,7 @@ test "a stray's misfits show in the humps, the wheels, the words and the ribbon"
 
 test "a slight miss shows in the side view, even on the gold humps that follow it" {
   set_time_limit(120s)
-  tab = open_small()
+  tab = open_page("/?ring=1", device: :small_window)
   act = ride_and_pause(tab, ride => match ride.humps {
     0 => Steer.straight
     1..=4 => if ride.length_ahead(1) > 10_300 { Steer.inward } else { Steer.straight }
@@ -213,7 +204,7 @@ test "a slight miss shows in the side view, even on the gold humps that follow i
 test "as a Gala starts, the third hump is red, and tells whether it's too long or too short" {
   set_time_limit(120s)
   (number, sign) = each((412, "+"), (77, "-"))
-  tab = open_small(address: "/?ring={number}&show=gala")
+  tab = open_page("/?ring={number}&show=gala", device: :small_window)
   tab.click("Ride!")
   look_closely(tab, 1400, 660)
   lens = side_lens(tab)
@@ -224,7 +215,7 @@ test "as a Gala starts, the third hump is red, and tells whether it's too long o
 
 // Ring 77's Matinée on a narrow phone, paused after a second and a half with hands off.
 fn pause_on_phone() -> (BrowserTab, Act) {
-  tab = open_small(address: "/?ring=77&show=matinee")
+  tab = open_page("/?ring=77&show=matinee", device: :small_window)
   set_off(tab)
   wait(1500ms)
   tab.press("p")
@@ -263,7 +254,7 @@ test "the close-up has the rider's feet on the pedals, and legs above them" {
 
 test "under a tall tower, the close-up shows the front wheel meeting the road" {
   set_time_limit(4m)
-  tab = open_small()
+  tab = open_page("/?ring=1", device: :small_window)
   act = ride_and_pause(tab, ride => match ride.humps {
     0..=96 => steering.cue(ride)
     97..=101 => Steer.outward
@@ -286,7 +277,7 @@ test "the poster shows the frozen tumble, over the very clunks that caused it" {
   var act = Act(1)
   while not act.is_frozen() { act.advance(100.0, :player(:inward)) }
 
-  tab = open_small()
+  tab = open_page("/?ring=1", device: :small_window)
   set_off(tab)
   fall_off(tab)
   look_closely(tab, 1280, 800)
@@ -301,7 +292,7 @@ test "the poster shows the frozen tumble, over the very clunks that caused it" {
 fn on_line(hump: Int) -> Point { on_floor(Ring(1).dip_angles(0)[hump], Ring(1).line_at(hump)) }
 
 test "the ring shows the smooth line only where it has been found" {
-  tab = open_show()
+  tab = open_page("/?ring=1")
   wait(8s)
   expect [2, 5, 8].all(hump => ring_lens(tab).ink_at(on_line(hump)) == gold)
   expect ring_lens(tab).ink_at(on_line(26)) != gold
@@ -312,7 +303,7 @@ test "the ring shows the smooth line only where it has been found" {
 test "the ring shows where the rider is, and a dot for each hump that strayed" {
   set_time_limit(120s)
   astray = each(Steer.inward, Steer.outward)
-  tab = open_small()
+  tab = open_page("/?ring=1", device: :small_window)
   act = ride_and_pause(tab, ride => if ride.humps < 4 { astray } else { none })
   look_closely(tab, 1280, 800)
   lens = ring_lens(tab)
@@ -338,7 +329,7 @@ fn ride_to(tab: BrowserTab, edit act: Act, humps: Int) {
 
 test "a Gala's pictures show its tenth lap's layout and whole tower, and its poster all eleven" {
   set_time_limit(15m)
-  tab = open_small(address: "/?ring=412&show=gala")
+  tab = open_page("/?ring=412&show=gala", device: :small_window)
   var act = Act(412, show: :gala)
   set_off(tab)
   ride_to(tab, edit act, 298)

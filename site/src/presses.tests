@@ -1,10 +1,10 @@
 import test_tabs { BoundingBox, BrowserTab, becomes_true, css, wait }
 import ./band { Speaker }
-import ./helpers {
-  Silence, coast_to_tumble, fall_off, open_phone, open_show, set_off, shows_coasting_poster,
-  text_of, wait_for_poster,
-}
 import ./point { Point }
+import ./testing/page {
+  Silence, coast_to_tumble, fall_off, open_page, set_off, shows_coasting_poster, text_of,
+  wait_for_poster,
+}
 
 with test_tabs, Speaker = Silence {}
 
@@ -33,7 +33,7 @@ fn middle_of(box: BoundingBox) -> Point { Point(box.x + box.width / 2.0, box.y +
 
 test "late steering taps leave the poster alone, and a later tap is heeded" {
   set_time_limit(120s)
-  tab = open_phone(390, 664)
+  tab = open_page("/?ring=412", device: :phone(390, 664))
   coast_to_tumble(tab)
   wait_for_poster(tab)
   for (gap, button) in [(100ms, "Try a new ring"), (400ms, "Save poster"), (400ms, "Ride again")] {
@@ -50,7 +50,7 @@ test "late steering taps leave the poster alone, and a later tap is heeded" {
 
 test "a finger that lands on In during the tumble presses nothing as it lifts" {
   set_time_limit(120s)
-  tab = open_phone(390, 664)
+  tab = open_page("/?ring=412", device: :phone(390, 664))
   coast_to_tumble(tab)
   wait(1600ms)
   Pointer.finger.down(tab, Point(50.0, 566.0))
@@ -62,7 +62,7 @@ test "a finger that lands on In during the tumble presses nothing as it lifts" {
 }
 
 test "the keys work as soon as the poster opens" {
-  tab = open_show(address: "/?ring=412")
+  tab = open_page("/?ring=412")
   coast_to_tumble(tab)
   wait_for_poster(tab)
   wait(100ms)
@@ -71,7 +71,7 @@ test "the keys work as soon as the poster opens" {
 }
 
 test "each new poster's buttons are dimmed for a second, but not those that See poster brings back" {
-  tab = open_show(address: "/?ring=412")
+  tab = open_page("/?ring=412")
   coast_to_tumble(tab)
   wait_for_poster(tab)
   wait(900ms)
@@ -92,7 +92,7 @@ test "each new poster's buttons are dimmed for a second, but not those that See 
 
 test "a later click on the poster doesn't make a finger that's still down from the tumble count" {
   set_time_limit(120s)
-  tab = open_phone(390, 664)
+  tab = open_page("/?ring=412", device: :phone(390, 664))
   coast_to_tumble(tab)
   wait(1600ms)
   Pointer.finger.down(tab, Point(50.0, 566.0))
@@ -112,7 +112,7 @@ fn read_effects(tab: BrowserTab) -> (Text, List<Text>, Int, Text?) {
 test "no part of a new poster heeds a press that began before its first second was over" {
   set_time_limit(4m)
   pointer = each(Pointer.all)
-  tab = open_phone(390, 664)
+  tab = open_page("/?ring=412", device: :phone(390, 664))
   set_off(tab)
   fall_off(tab)
 
@@ -143,7 +143,7 @@ test "no part of a new poster heeds a press that began before its first second w
 
 test "a double tap on the poster's Change show keeps the poster, and a later tap on Out rides" {
   set_time_limit(120s)
-  tab = open_phone(375, 667)
+  tab = open_page("/?ring=412", device: :phone(375, 667))
   coast_to_tumble(tab)
   wait_for_poster(tab)
   wait(2s)
@@ -179,7 +179,7 @@ fn Exit.reach(self, tab: BrowserTab) {
 test "whatever takes the place of either Change show heeds no press there for half a second" {
   set_time_limit(4m)
   (exit, pointer) = (each(Exit.all), each(Pointer.all))
-  tab = open_phone(375, 667)
+  tab = open_page("/?ring=412", device: :phone(375, 667))
   if exit == :poster {
     set_off(tab)
     fall_off(tab)
@@ -212,7 +212,7 @@ test "whatever takes the place of either Change show heeds no press there for ha
 
 test "Change show delays no press elsewhere, none after half a second, and none in a ride" {
   set_time_limit(120s)
-  tab = open_phone(375, 667)
+  tab = open_page("/?ring=412", device: :phone(375, 667))
   set_off(tab)
   fall_off(tab)
   spot = Point(324.0, 567.0)

@@ -1,11 +1,11 @@
 import test_tabs { BrowserTab, becomes_true, css, wait }
 import ./band { Speaker }
-import ./helpers { Silence, fall_off, obey_cue, open_show, set_off, text_of }
+import ./testing/page { Silence, fall_off, load, obey_cue, open_page, set_off, text_of }
 
 with test_tabs, Speaker = Silence {}
 
 test "the record is the player's longest ride, and is kept" {
-  tab = open_show()
+  tab = open_page("/?ring=1")
   wait(3s)
   expect text_of(tab, "#record") == "0"
 
@@ -23,7 +23,7 @@ test "the record is the player's longest ride, and is kept" {
 }
 
 test "a record ride still counts if the page is left at the intermission" {
-  tab = open_show()
+  tab = open_page("/?ring=1")
   set_off(tab)
   obey_cue(tab, 50)
   tab.press("p")
@@ -41,7 +41,7 @@ fn number_in(tab: BrowserTab, selector: Str) -> Int {
 test "the record is the furthest that any tab has ridden, however the rides end" {
   set_time_limit(120s)
   moves = [each(Move.all), each(Move.all)]
-  tabs = [open_show(), open_show(address: "/?ring=2")]
+  tabs = [open_page("/?ring=1"), open_page("/?ring=2")]
   for tab in tabs { set_off(tab) }
 
   var furthest = number_in(tabs[0], "#humps")
@@ -63,7 +63,7 @@ test "the record is the furthest that any tab has ridden, however the rides end"
 }
 
 test "a ride that another tab has since beaten isn't a new record, and nor is a tie" {
-  tab = open_show()
+  tab = open_page("/?ring=1")
   set_off(tab)
   fall_off(tab)
   expect text_of(tab, "h2") == "A new record!"
@@ -82,27 +82,22 @@ test "a ride that another tab has since beaten isn't a new record, and nor is a 
   expect text_of(tab, "#record") == "500" and text_of(tab, "h2") == "What a finish!"
 }
 
-fn go_to(tab: BrowserTab, show: Show) {
-  tab.visit("/?ring=412&show={show.name}")
-  tab.set_frame_rate(10)
-}
-
 // Loads each show afresh, and reads its scoreboard.
 fn all_records(tab: BrowserTab) -> List<Text> {
   Show.all[..].map(show => {
-    go_to(tab, show)
+    load(tab, "/?ring=412&show={show.name}")
     text_of(tab, "#show, #record")
   })
 }
 
 test "a record that's saved as most-humps is Evening's, and each show keeps its own" {
   set_time_limit(120s)
-  tab = open_show()
+  tab = open_page("/?ring=1")
   tab.store(:local, "most-humps", "55")
   expect all_records(tab) == ["Matinée | 0", "Evening | 55", "Gala | 0"]
 
   for show in Show.all {
-    go_to(tab, show)
+    load(tab, "/?ring=412&show={show.name}")
     set_off(tab)
     expect becomes_true(25s, () => tab.is_visible("Ride again"))
     expect tab.name_of(css("#poster"))
@@ -115,7 +110,7 @@ test "a record that's saved as most-humps is Evening's, and each show keeps its 
 
 test "tabs that ride different shows at once each raise just their own record, as they go" {
   set_time_limit(120s)
-  tabs = Show.all.map(show => open_show(address: "/?ring=412&show={show.name}"))
+  tabs = Show.all.map(show => open_page("/?ring=412&show={show.name}"))
   for tab in tabs { tab.click("Ride!") }
   wait(6s)
   expect all_records(tabs[0]) == ["Matinée | 5", "Evening | 7", "Gala | 2"]
@@ -125,7 +120,7 @@ test "a ride doesn't lower a record that another tab has raised, even unheard" {
   set_time_limit(120s)
   (show, key) =
     each(("matinee", "most-humps-matinee"), ("evening", "most-humps"), ("gala", "most-silk-gala"))
-  tab = open_show(address: "/?ring=412&show={show}")
+  tab = open_page("/?ring=412&show={show}")
   set_off(tab)
   tab.store(:local, key, "500", is_heard: each(true, false))
   wait(3s)
@@ -134,7 +129,7 @@ test "a ride doesn't lower a record that another tab has raised, even unheard" {
 
 test "the poster says when any show's record couldn't be saved" {
   set_time_limit(120s)
-  tab = open_show(address: "/?ring=1&show={each(Show.all).name}")
+  tab = open_page("/?ring=1&show={each(Show.all).name}")
   tab.set_storage_full(true)
   set_off(tab)
   fall_off(tab)
@@ -143,7 +138,7 @@ test "the poster says when any show's record couldn't be saved" {
 
 test "a Gala's scoreboard counts pure silk, and mere humps don't beat its record" {
   set_time_limit(120s)
-  tab = open_show(address: "/?ring=412&show=gala")
+  tab = open_page("/?ring=412&show=gala")
   tab.store(:local, "most-silk-gala", "3")
   set_off(tab)
   wait(5s)
@@ -151,6 +146,6 @@ test "a Gala's scoreboard counts pure silk, and mere humps don't beat its record
   fall_off(tab)
   expect text_of(tab, "#record, h2") == "3 | What a finish!"
 
-  go_to(tab, :evening)
+  load(tab, "/?ring=412")
   expect tab.count(css("#silk")) == 0
 }

@@ -1,11 +1,11 @@
 import test_tabs { css, wait }
 import ./band { Speaker }
-import ./helpers { Silence, fall_off, needle, open_show, set_off, text_of }
+import ./testing/page { Silence, fall_off, needle, open_page, set_off, text_of }
 
 with test_tabs, Speaker = Silence {}
 
 test "a pause holds the ride, even one that comes before the bicycle has moved" {
-  tab = open_show()
+  tab = open_page("/?ring=1")
   tab.click("Ride!")
   wait(each(500ms, 3s))
   if each(true, false) { tab.press("p") } else { tab.click("Pause") }
@@ -18,7 +18,7 @@ test "a pause holds the ride, even one that comes before the bicycle has moved" 
 }
 
 test "leaving the tab pauses the ride and lets go of the keys" {
-  tab = open_show()
+  tab = open_page("/?ring=1")
   set_off(tab)
   tab.key_down("right")
   wait(500ms)
@@ -34,14 +34,14 @@ test "leaving the tab pauses the ride and lets go of the keys" {
 }
 
 test "steering on the first screen takes over from the understudy" {
-  tab = open_show()
+  tab = open_page("/?ring=1")
   wait(2s)
   if each(true, false) { tab.press("left") } else { tab.click("Swing out") }
   expect text_of(tab, ".cue") == "Ready…" and text_of(tab, "#humps") == "0"
 }
 
 test "a page that stalls doesn't ride on without the player" {
-  tab = open_show()
+  tab = open_page("/?ring=1")
   set_off(tab)
   tab.set_frame_rate(1)
 
@@ -51,7 +51,7 @@ test "a page that stalls doesn't ride on without the player" {
 }
 
 test "changing show at the pause abandons the ride, but keeps its record" {
-  tab = open_show(address: "/?ring=412")
+  tab = open_page("/?ring=412")
   tab.click("Matinée")
   set_off(tab)
   while text_of(tab, "#humps") != "10" { wait(500ms) }
@@ -62,7 +62,7 @@ test "changing show at the pause abandons the ride, but keeps its record" {
 }
 
 test "changing show at the pause doesn't bring back the poster of the ride before" {
-  tab = open_show()
+  tab = open_page("/?ring=1")
   set_off(tab)
   fall_off(tab)
   tab.click("Change show")
@@ -74,7 +74,7 @@ test "changing show at the pause doesn't bring back the poster of the ride befor
 }
 
 test "a poster comes back with its own show, whichever has been chosen since" {
-  tab = open_show(address: "/?ring=412&show=matinee")
+  tab = open_page("/?ring=412&show=matinee")
   tab.click("Gala")
   set_off(tab)
   fall_off(tab)

@@ -1,6 +1,6 @@
 import test_tabs { wait }
 import ./band { Speaker }
-import ./helpers { Silence, open_show, text_of }
+import ./testing/page { Silence, open_page, text_of }
 
 with test_tabs, Speaker = Silence {}
 
@@ -8,7 +8,7 @@ const pressed = "[aria-pressed=true] span"
 
 test "the first screen explains each show, and has the address's one chosen" {
   (query, title) = each(("&show=gala", "Gala"), ("", "Evening"), ("&show=opera", "Evening"))
-  tab = open_show(address: "/?ring=77{query}")
+  tab = open_page("/?ring=77{query}")
   expect text_of(tab, pressed) == title
   expect text_of(tab, ".tickets button > *")
     == "Matinée | The ride in slow motion | Evening | Full speed, until you fall | "
@@ -18,7 +18,7 @@ test "the first screen explains each show, and has the address's one chosen" {
 test "the show that's chosen is the one that's ridden, by the button or by steering" {
   (title, query, humps) =
     each(("Matinée", "&show=matinee", "2"), ("Evening", "", "3"), ("Gala", "&show=gala", "3"))
-  tab = open_show(address: "/?ring=412&show=gala")
+  tab = open_page("/?ring=412&show=gala")
   tab.click(title)
   wait(1s)
   expect text_of(tab, pressed) == title and tab.address() == "/?ring=412{query}"
@@ -32,7 +32,7 @@ test "the show that's chosen is the one that's ridden, by the button or by steer
 
 test "the chosen show outlasts the understudy's starting over" {
   set_time_limit(120s)
-  tab = open_show(address: "/?ring=412&show=gala")
+  tab = open_page("/?ring=412&show=gala")
   wait(55s)
   expect text_of(tab, "#show, #acrobats, #record") == "Gala | 0 | 0"
 }

@@ -1,12 +1,10 @@
 import test_tabs
 import ./band { Speaker }
-import ./helpers { Silence, open_show, text_of }
+import ./testing/page { Silence, open_page, text_of }
 
 with test_tabs, Speaker = Silence {}
 
-test "the address chooses the ring" {
-  expect text_of(open_show(address: "/?ring=4711"), "#ring") == "4711"
-}
+test "the address chooses the ring" { expect text_of(open_page("/?ring=4711"), "#ring") == "4711" }
 
 test "the address chooses the show, and one that it doesn't know is Evening" {
   (asked, title, settled) = each(
@@ -17,12 +15,12 @@ test "the address chooses the show, and one that it doesn't know is Evening" {
     ("&show=opera", "Evening", ""),
   )
 
-  tab = open_show(address: "/?ring=77{asked}")
+  tab = open_page("/?ring=77{asked}")
   expect text_of(tab, "#show, #ring") == "{title} | 77" and tab.address() == "/?ring=77{settled}"
 }
 
 test "an address with no real ring gets one, which outlasts a reload" {
-  tab = open_show(address: each("/", "/?ring=0", "/?ring=10000", "/?ring=lion"))
+  tab = open_page(each("/", "/?ring=0", "/?ring=10000", "/?ring=lion"))
   number = text_of(tab, "#ring")
   expect 1 <= (number.to_int() else 0) <= 9999 and tab.address() == "/?ring={number}"
   tab.reload()

@@ -1,9 +1,9 @@
 // Steps and readings that the page tests share.
-import test_tabs { BrowserTab, becomes_true, css, open_blank_tab, open_tab, wait }
-import ./act { Act }
-import ./band { Speaker }
-import ./ride { Ride, Steer }
-import ./score { Note }
+import test_tabs { BrowserTab, becomes_true, css, open_blank_tab, wait }
+import ../act { Act }
+import ../band { Speaker }
+import ../ride { Ride, Steer }
+import ../score { Note }
 
 // Real sound needs Chromium, where a long ride is slow. band.tests and app.tests do use it.
 pub data Silence {}
@@ -13,20 +13,33 @@ pub Silence is Speaker {
   fn sound(self, _note: Note) {}
 }
 
-pub fn open_show(address: Str = "/?ring=1") -> BrowserTab {
-  tab = open_tab(address)
-  tab.set_frame_rate(10)
+// A desktop's window is 1280 by 800. A small window is quick to draw, for a long ride whose
+// pictures will be read. A phone has a touch screen.
+pub type Device = desktop | small_window | phone(width: Int, height: Int)
+
+// Tabs share what's saved, unless they name different browsers.
+pub fn open_page(address: Str, device: Device = :desktop, browser: Str = "tab") -> BrowserTab {
+  tab = open_blank_tab(browser: browser)
+  match device {
+    :desktop => {}
+    :small_window => tab.resize(400, 330)
+    :phone(width, height) => {
+      tab.add_touch_screen()
+      tab.resize(width, height)
+    }
+  }
+
+  load(tab, address)
+
+  // Measuring moves the test to Chromium, before any riding is done that it would have to repeat.
+  if device == :small_window { _ = tab.bounding_box(css("main")) }
   tab
 }
 
-// An Evening in ring 412, on a touch screen.
-pub fn open_phone(width: Int, height: Int) -> BrowserTab {
-  tab = open_blank_tab()
-  tab.add_touch_screen()
-  tab.resize(width, height)
-  tab.visit("/?ring=412")
+// Ten frames a second are the fewest at which a ride loses no time.
+pub fn load(tab: BrowserTab, address: Str) {
+  tab.visit(address)
   tab.set_frame_rate(10)
-  tab
 }
 
 // Starts a ride, and waits until the bicycle is about to move.
