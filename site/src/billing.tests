@@ -26,6 +26,18 @@ test "the poster counts as pure silk just the humps where the ribbon was gold" {
   expect for_poster(act.ride, "").feats == "0 acrobats ★ 20 humps ★ {gold} of pure silk"
 }
 
+test "a rider who lets go of the line is billed for the tower that falls" {
+  (humps, headline, feats) = each(
+    (32, "The Daring Duo", "1 acrobat ★ 49 humps ★ 34 of pure silk"),
+    (1024, "Infinity Outnumbered 23 to 1!!!", "32 acrobats ★ 1,027 humps ★ 1,026 of pure silk"),
+  )
+
+  var act = act_after(412, humps: humps)
+  ride_until(edit act, :player(:straight), it => it.has_fallen())
+  wording = for_poster(act.ride, "")
+  expect wording.headline == headline and wording.feats == feats
+}
+
 test "a triumph has a poster of its own" {
   act = act_after(412, laps: 10, show: :gala)
   expect for_poster(act.ride, "") == Wording {

@@ -1,6 +1,6 @@
 import test_tabs { becomes_true, css, wait }
 import ./band { Speaker }
-import ./testing/page { Silence, needle, open_page, set_off, text_of }
+import ./testing/page { Silence, needle, open_page, set_off, shows_coasting_poster, text_of }
 
 with test_tabs, Speaker = Silence {}
 
@@ -47,6 +47,29 @@ test "the latest key steers, and the earlier one takes over when it's let go" {
   expect text_of(tab, ".held") == ""
 }
 
+test "the latest finger steers, and the earlier one takes over when it lifts" {
+  tab = open_page("/?ring=412", device: :phone(390, 664))
+  set_off(tab)
+  tab.finger_down("Swing in", 20.0, 20.0)
+  tab.finger_down("Swing out", 20.0, 20.0, finger: 2)
+  expect text_of(tab, ".held") == "Out"
+  tab.finger_up(finger: 2)
+  expect text_of(tab, ".held") == "In"
+  tab.finger_up()
+  expect text_of(tab, ".held") == ""
+}
+
+test "a right click on a steering button neither starts a ride nor steers one" {
+  set_time_limit(120s)
+  tab = open_page("/?ring=412")
+  tab.right_click("Swing in")
+  expect tab.is_visible("Ride!")
+  set_off(tab)
+  always(() => tab.count(css(".held")) == 0, () => tab.right_click("Swing in"))
+  expect becomes_true(25s, () => tab.is_visible(css("#poster")))
+  expect shows_coasting_poster(tab)
+}
+
 test "a finger steers until it lifts, even off the button, or is interrupted" {
   tab = open_page("/?ring=1")
   set_off(tab)
@@ -59,6 +82,7 @@ test "a finger steers until it lifts, even off the button, or is interrupted" {
 }
 
 test "a button that is held until the poster covers it doesn't steer the next ride" {
+  set_time_limit(120s)
   tab = open_page("/?ring=1")
   set_off(tab)
   is_finger = each(true, false)

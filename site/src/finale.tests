@@ -3,7 +3,10 @@ import ./art/ink
 import ./band { Speaker }
 import ./point { Point }
 import ./testing/canvas { sheet_lens }
-import ./testing/page { Silence, fall_off, open_page, set_off, text_of }
+import ./testing/page {
+  Silence, coast_to_tumble, fall_off, open_page, set_off, shows_coasting_poster, text_of,
+  wait_for_poster,
+}
 
 with test_tabs, Speaker = Silence {}
 
@@ -49,6 +52,31 @@ test "riding again starts afresh, and the next poster is already signed" {
 
   tab.press("escape")
   expect tab.count(css("#poster")) == 0 and tab.is_focused("Ride!")
+}
+
+test "a stage name stops at 24 letters, and typing it sets off no shortcut" {
+  tab = open_page("/?ring=412")
+  coast_to_tumble(tab)
+  wait_for_poster(tab)
+  wait(1s)
+  tab.type("Your stage name", "Madame Pompadour and Her Bears")
+  expect tab.value("Your stage name") == "Madame Pompadour and Her"
+  expect tab.name_of(css("#poster"))
+    .starts_with("MADAME POMPADOUR AND HER in A Person on a Bicycle.")
+  tab.press("escape")
+  expect tab.is_visible("Turn sound off")
+}
+
+test "a poster that's brought back has lost its notice" {
+  tab = open_page("/?ring=412")
+  coast_to_tumble(tab)
+  wait_for_poster(tab)
+  wait(1s)
+  tab.click("Copy link to this ring")
+  expect text_of(tab, "dialog [role=status]") == "Copied. Go and dare someone."
+  tab.press("escape")
+  tab.click("See poster")
+  expect shows_coasting_poster(tab) and text_of(tab, "dialog [role=status]") == ""
 }
 
 test "the poster offers the same ring, a link to it, or a new one, all in the same show" {
@@ -144,6 +172,7 @@ test "holding Enter on See poster doesn't go on to press Ride again" {
 }
 
 test "holding Enter on Change show doesn't go on to ride, which would lose the poster" {
+  set_time_limit(120s)
   tab = open_page("/?ring=1")
   set_off(tab)
   fall_off(tab)

@@ -90,6 +90,19 @@ test "each new poster's buttons are dimmed for a second, but not those that See 
   expect text_of(tab, ".cue") == "Ready…"
 }
 
+test "a poster that's closed and brought back within its first second takes a press at once" {
+  set_time_limit(120s)
+  tab = open_page("/?ring=412")
+  coast_to_tumble(tab)
+  wait_for_poster(tab)
+  wait(100ms)
+  tab.press("escape")
+  tab.click("See poster")
+  expect tab.count(css(".wet button")) == 0
+  tab.click("Copy link to this ring")
+  expect text_of(tab, "dialog [role=status]") == "Copied. Go and dare someone."
+}
+
 test "a later click on the poster doesn't make a finger that's still down from the tumble count" {
   set_time_limit(120s)
   tab = open_page("/?ring=412", device: :phone(390, 664))

@@ -1,6 +1,9 @@
-import test_tabs { css, wait }
+import test_tabs { becomes_true, css, wait }
 import ./band { Speaker }
-import ./testing/page { Silence, fall_off, needle, open_page, set_off, text_of }
+import ./testing/page {
+  Silence, coast_to_tumble, fall_off, needle, open_page, set_off, shows_coasting_poster, text_of,
+  wait_for_poster,
+}
 
 with test_tabs, Speaker = Silence {}
 
@@ -33,11 +36,64 @@ test "leaving the tab pauses the ride and lets go of the keys" {
   expect needle(tab) != before
 }
 
+test "steering at the intermission moves nothing, and the ride goes on as if it hadn't stopped" {
+  set_time_limit(120s)
+  tab = open_page("/?ring=412")
+  set_off(tab)
+  expect becomes_true(5s, () => text_of(tab, "#humps") == "5")
+  tab.press("p")
+  before = needle(tab)
+  tab.key_down("left")
+  wait(2s)
+  expect tab.is_visible("Intermission") and text_of(tab, "#humps") == "5" and needle(tab) == before
+  tab.key_up("left")
+  tab.press("p")
+  expect text_of(tab, ".cue") == "Ready…"
+  expect becomes_true(25s, () => tab.is_visible(css("#poster")))
+  expect shows_coasting_poster(tab)
+}
+
+test "a tumble can't be paused, by the key or by leaving the tab" {
+  tab = open_page("/?ring=412")
+  coast_to_tumble(tab)
+  expect not tab.is_visible("Pause")
+  always(
+    () => not tab.is_visible("Intermission"),
+    () => {
+      tab.press("p")
+      tab.hide()
+      tab.show()
+      wait_for_poster(tab)
+    },
+  )
+
+  expect shows_coasting_poster(tab)
+}
+
 test "steering on the first screen takes over from the understudy" {
   tab = open_page("/?ring=1")
   wait(2s)
   if each(true, false) { tab.press("left") } else { tab.click("Swing out") }
   expect text_of(tab, ".cue") == "Ready…" and text_of(tab, "#humps") == "0"
+}
+
+test "the understudy starts over at the third acrobat, and earns no record or billing" {
+  set_time_limit(120s)
+  tab = open_page("/?ring=412")
+  for (time, counts) in [(53s, "2 | 95 | 0"), (1s, "0 | 0 | 0")] {
+    wait(time)
+    expect text_of(tab, "#acrobats, #humps, #record") == counts
+    expect text_of(tab, ".billing > *")
+      == "Now in the ring: your understudy | The Great Square Wheel Ride | "
+        + "Two wheels! Eight corners! No brakes!"
+  }
+}
+
+test "the chosen show outlasts the understudy's starting over" {
+  set_time_limit(120s)
+  tab = open_page("/?ring=412&show=gala")
+  wait(55s)
+  expect text_of(tab, "#show, #acrobats, #record") == "Gala | 0 | 0"
 }
 
 test "a page that stalls doesn't ride on without the player" {
@@ -51,6 +107,7 @@ test "a page that stalls doesn't ride on without the player" {
 }
 
 test "changing show at the pause abandons the ride, but keeps its record" {
+  set_time_limit(120s)
   tab = open_page("/?ring=412")
   tab.click("Matinée")
   set_off(tab)
@@ -62,6 +119,7 @@ test "changing show at the pause abandons the ride, but keeps its record" {
 }
 
 test "changing show at the pause doesn't bring back the poster of the ride before" {
+  set_time_limit(120s)
   tab = open_page("/?ring=1")
   set_off(tab)
   fall_off(tab)
@@ -74,6 +132,7 @@ test "changing show at the pause doesn't bring back the poster of the ride befor
 }
 
 test "a poster comes back with its own show, whichever has been chosen since" {
+  set_time_limit(120s)
   tab = open_page("/?ring=412&show=matinee")
   tab.click("Gala")
   set_off(tab)

@@ -29,10 +29,3 @@ test "the show that's chosen is the one that's ridden, by the button or by steer
   wait(3s)
   expect text_of(tab, "#show, #humps") == "{title} | {humps}"
 }
-
-test "the chosen show outlasts the understudy's starting over" {
-  set_time_limit(120s)
-  tab = open_page("/?ring=412&show=gala")
-  wait(55s)
-  expect text_of(tab, "#show, #acrobats, #record") == "Gala | 0 | 0"
-}

@@ -26,3 +26,22 @@ test "an address with no real ring gets one, which outlasts a reload" {
   tab.reload()
   expect text_of(tab, "#ring") == number
 }
+
+test "an odd address is read as far as it makes sense, and is then tidied" {
+  (asked, shown, settled) = each(
+    ("?ring=9999", "Evening | 9999", "?ring=9999"),
+    ("?ring=0077", "Evening | 77", "?ring=77"),
+    ("?ring=77&show=Gala", "Evening | 77", "?ring=77"),
+    ("?show=matinee&ring=77&x=1", "Matinée | 77", "?ring=77&show=matinee"),
+  )
+
+  tab = open_page("/{asked}")
+  expect text_of(tab, "#show, #ring") == shown and tab.address() == "/{settled}"
+}
+
+test "an address with no real ring still chooses its show" {
+  tab = open_page("/?ring=-5&show=gala")
+  number = text_of(tab, "#ring").to_int() else panic("there's no ring")
+  expect 1 <= number <= 9999 and text_of(tab, "#show") == "Gala"
+  expect tab.address() == "/?ring={number}&show=gala"
+}
