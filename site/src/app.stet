@@ -5,10 +5,10 @@ import ./band { Speaker, WebAudio }
 import ./boards { Marquee, Scoreboard }
 import ./controls
 import ./finale { Finale }
+import ./game
 import ./handlebars { Handlebars }
 import ./pictures { Picture }
 import ./presses
-import ./show
 import ./tickets { ChangeShow, Tickets }
 import ./toolbar { Toolbar }
 
@@ -24,7 +24,7 @@ fn press_key(event: KeyEvent) {
   if event.ctrl or event.alt or event.meta { return }
   way = controls.steer_for_key(event.code) else return
   event.prevent_default()
-  show.steer(:keyboard(event.code), way)
+  game.steer(:keyboard(event.code), way)
 }
 
 view Page() {
@@ -40,7 +40,7 @@ view Page() {
     <Handlebars/>
     <Scoreboard/>
     <Toolbar/>
-    match show.phase {
+    match game.phase {
       :waiting => <Welcome/>
       :paused => <Intermission/>
       :frozen => <Finale/>
@@ -50,7 +50,7 @@ view Page() {
 }
 
 view Welcome() {
-  live goal = if show.chosen == :gala {
+  live goal = if game.show == :gala {
     "turn the next hump gold"
   } else {
     "keep the diamond on the gold"
@@ -68,9 +68,9 @@ view Welcome() {
       "Every lap earns an acrobat."
     </p>
     <div class="choices">
-      <button class="primary" autofocus on.click={show.start(show.ring_number)}>"Ride!"</button>
-      if show.has_poster {
-        <button on.click={show.return_to_poster()}>"See poster"</button>
+      <button class="primary" autofocus on.click={game.start(game.ring_number)}>"Ride!"</button>
+      if game.has_poster {
+        <button on.click={game.return_to_poster()}>"See poster"</button>
       }
     </div>
   </section>
@@ -80,7 +80,7 @@ view Intermission() {
   <section class="placard">
     <h2>"Intermission"</h2>
     <p>"Nobody move."</p>
-    <button class="primary" autofocus on.click={show.resume()}>"On with the show"</button>
+    <button class="primary" autofocus on.click={game.resume()}>"On with the show"</button>
     <ChangeShow/>
   </section>
 }

@@ -1,10 +1,10 @@
 // The billing over the stage, and the scoreboard beside it.
 import ./billing
-import ./show
+import ./game
 
 pub view Marquee() {
-  live acrobats = show.act.ride.acrobats()
-  live bill = if show.phase == :waiting { billing.overture } else { billing.for_tower(@acrobats) }
+  live acrobats = game.act.ride.acrobats()
+  live bill = if game.phase == :waiting { billing.overture } else { billing.for_tower(@acrobats) }
 
   <header class="billing" aria-live="polite">
     <p class="herald">{@bill.herald}</p>
@@ -14,19 +14,19 @@ pub view Marquee() {
 }
 
 pub view Scoreboard() {
-  live wobble = show.act.ride.wobble_percent()
+  live wobble = game.act.ride.wobble_percent()
 
   <section class="scoreboard" aria-label="Score">
     <p class="venue">
-      <span id="show">{show.chosen.title}</span>" in Ring "<span id="ring">{show.ring_number}</span>
+      <span id="show">{game.show.title}</span>" in Ring "<span id="ring">{game.ring_number}</span>
     </p>
     <dl>
-      <div><dt>"Acrobats"</dt><dd id="acrobats">{show.act.ride.acrobats()}</dd></div>
-      <div><dt>"Humps"</dt><dd id="humps">{show.act.ride.humps}</dd></div>
-      if show.chosen == :gala {
-        <div><dt>"Pure silk"</dt><dd id="silk">{show.act.ride.silky_humps}</dd></div>
+      <div><dt>"Acrobats"</dt><dd id="acrobats">{game.act.ride.acrobats()}</dd></div>
+      <div><dt>"Humps"</dt><dd id="humps">{game.act.ride.humps}</dd></div>
+      if game.show == :gala {
+        <div><dt>"Pure silk"</dt><dd id="silk">{game.act.ride.silky_humps}</dd></div>
       }
-      <div><dt>"Record"</dt><dd id="record">{show.record}</dd></div>
+      <div><dt>"Record"</dt><dd id="record">{game.record}</dd></div>
     </dl>
     <div class="wobble" role="meter" aria-label="Wobble" aria-valuenow={@wobble}>
       "Wobble"

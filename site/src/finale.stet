@@ -5,8 +5,8 @@ import widgets/dialog
 import ./art/poster
 import ./band
 import ./billing
+import ./game
 import ./records
-import ./show
 import ./tickets { ChangeShow }
 import ./venue
 
@@ -14,7 +14,7 @@ live stage_name = storage.slot("stage-name", "", shows_notice: false)
 live has_save_failed = @stage_name.has_failed or records.has_save_failed or band.is_choice_unsaved
 
 pub view Finale() {
-  live wording = billing.for_poster(show.act.ride, @stage_name.value)
+  live wording = billing.for_poster(game.act.ride, @stage_name.value)
   var notice = ""
 
   task print {
@@ -22,10 +22,10 @@ pub view Finale() {
 
     await next_draw()
     pen = poster_canvas()?.get_context("2d") else return
-    poster.draw(pen, show.act, @wording)
+    poster.draw(pen, game.act, @wording)
   }
 
-  <dialog.AlertDialog class="finale" aria-label="Your poster" on.close={show.leave_ring()}>
+  <dialog.AlertDialog class="finale" aria-label="Your poster" on.close={game.leave_ring()}>
     <canvas
       id="poster"
       width="1200"
@@ -33,11 +33,11 @@ pub view Finale() {
       role="img"
       aria-label={@wording.read_aloud()}
     ></canvas>
-    <div class="box-office" class.wet={show.is_poster_wet}>
+    <div class="box-office" class.wet={game.is_poster_wet}>
       <h2>
-        if show.act.ride.has_triumphed() {
+        if game.act.ride.has_triumphed() {
           "A triumph!"
-        } else if show.is_new_record {
+        } else if game.is_new_record {
           "A new record!"
         } else {
           "What a finish!"
@@ -52,10 +52,10 @@ pub view Finale() {
           on.input={@stage_name.set(value)}
         />
       </label>
-      <button class="primary" autofocus on.click={show.start(show.ring_number)}>
+      <button class="primary" autofocus on.click={game.start(game.ring_number)}>
         "Ride again"
       </button>
-      <button on.click={show.start(venue.other_than(show.ring_number))}>"Try a new ring"</button>
+      <button on.click={game.start(venue.other_than(game.ring_number))}>"Try a new ring"</button>
       <ChangeShow/>
       <button on.click={@notice = await save_poster()}>"Save poster"</button>
       <button on.click={@notice = await copy_link()}>"Copy link to this ring"</button>
@@ -74,7 +74,7 @@ fn poster_canvas() -> HTMLCanvasElement? { document.element("canvas#poster") }
 
 // This and `copy_link` return what to tell the player.
 fn save_poster() -> Text {
-  name = "square-wheel-ring-{show.act.ride.ring.number}.png"
+  name = "square-wheel-ring-{game.act.ride.ring.number}.png"
   canvas = poster_canvas() else panic("the poster isn't on show")
   picture = await canvas.blob("image/png") else return "This browser wouldn't print the poster."
   Files.download(File([picture], name, type: "image/png"))

@@ -2,8 +2,8 @@
 import icons { Icon }
 import ./controls
 import ./crossing { catch_width, worst_miss }
+import ./game
 import ./ride { Steer }
-import ./show
 import ./steering
 
 pub view Handlebars() {
@@ -21,7 +21,7 @@ view Lever(way: Steer, label: Str, children: view()) {
     class.held={controls.steer == way}
     aria-label={label}
     tabindex="-1"
-    on.pointerdown={if event.button == 0 { show.steer(:pointer(event.id), way) }}
+    on.pointerdown={if event.button == 0 { game.steer(:pointer(event.id), way) }}
     on.pointermove={}
     on.pointerup={controls.release(:pointer(event.id))}
     on.pointercancel={controls.release(:pointer(event.id))}
@@ -41,23 +41,23 @@ table advice(cue: Steer, is_in_step: Bool) -> Str {
 fn percent_of_gauge(miss: Int) -> F64 { 50.0 * F64(miss) / F64(worst_miss) }
 
 view Gauge() {
-  live cue = steering.cue(show.act.ride)
-  live is_in_step = show.act.ride.crossing.is_in_step()
-  live is_curtained = show.chosen == :gala and (@is_in_step or show.act.ride.has_triumphed())
+  live cue = steering.cue(game.act.ride)
+  live is_in_step = game.act.ride.crossing.is_in_step()
+  live is_curtained = game.show == :gala and (@is_in_step or game.act.ride.has_triumphed())
 
   // What the curtain hides is left out of the page, so that a screen reader can't find it either.
   <div class="gauge" class.astray={@cue != :straight and not @is_curtained}>
     <p class="cue">
-      match show.phase {
+      match game.phase {
         :poised => "Ready…"
-        :ending | :frozen => if show.act.ride.has_fallen() { "Timber!" } else { "Bravo!" }
+        :ending | :frozen => if game.act.ride.has_fallen() { "Timber!" } else { "Bravo!" }
         else => if not @is_curtained { "{advice(@cue, @is_in_step)}" }
       }
     </p>
     <div class="track" aria-hidden="true">
       <div class="notch" style.width="{percent_of_gauge(2 * catch_width)}%"></div>
       if not @is_curtained {
-        <div class="needle" style.left="{50.0 + percent_of_gauge(show.act.ride.aim())}%"></div>
+        <div class="needle" style.left="{50.0 + percent_of_gauge(game.act.ride.aim())}%"></div>
       }
     </div>
     <p class="legend"><span>"Corner lands late"</span><span>"Corner lands early"</span></p>

@@ -78,7 +78,7 @@ fn bad_windows(tab: BrowserTab, parts: Str, picture: Str) -> List<(Int, Int)> {
   bad
 }
 
-test "every part of the show has room of its own, in a window of any shape" {
+test "every part of each screen has room of its own, in a window of any shape" {
   set_time_limit(4m)
 
   // A touch screen has taller buttons.

@@ -2,7 +2,7 @@
 import browser
 import ./art/ring_view
 import ./art/side_view
-import ./show
+import ./game
 
 pub table Angle | label: Str {
   side          | "The bicycle on the humps, from the side"
@@ -19,11 +19,11 @@ fn animate(canvas: HTMLCanvasElement, angle: Angle) {
   pen = canvas.get_context("2d") else return
   loop {
     // The poster hides the pictures, so there is no point in drawing them behind it.
-    await until show.phase != :frozen
+    await until game.phase != :frozen
     match_screen(canvas)
     match angle {
-      :side => side_view.draw(pen, show.act)
-      :ring => ring_view.draw(pen, show.act)
+      :side => side_view.draw(pen, game.act)
+      :ring => ring_view.draw(pen, game.act)
     }
 
     _ = await Window.next_frame()

@@ -1,6 +1,6 @@
 // Keeps a tap or a click that was meant for one screen from pressing what has taken its place.
 import browser
-import ./show
+import ./game
 
 // How far off a button, in pixels, the second half of a double tap may land.
 const fingertip = 20.0
@@ -38,8 +38,8 @@ pub fn screen(page: HTMLElement) {
 
 // Whether a press that's just beginning was meant for the screen before.
 fn is_stray(press: MouseEvent) -> Bool {
-  match show.phase {
-    :frozen => show.is_poster_wet
+  match game.phase {
+    :frozen => game.is_poster_wet
     :waiting => @vacated is some(place) and place.is_under(press.client_x, press.client_y)
     :poised | :riding | :paused | :ending => false
   }
@@ -65,7 +65,7 @@ fn drop_unless_heeded(event: Event) {
 
 // A finger that was already down when the poster opened was steering.
 task forget_steering {
-  run while show.is_poster_wet
+  run while game.is_poster_wet
 
   @heeded = Set()
 }

@@ -1,7 +1,7 @@
 // The choice of show on the first screen, and the way back to it.
+import ./game
 import ./playbill { Show }
 import ./presses
-import ./show
 
 table pitch(offered: Show) -> Str {
   :matinee => "The ride in slow motion"
@@ -16,8 +16,8 @@ pub view Tickets() {
       <button
         aria-label={offered.title}
         aria-describedby="pitch-{offered.name}"
-        aria-pressed={offered == show.chosen}
-        on.click={show.choose(offered)}
+        aria-pressed={offered == game.show}
+        on.click={game.choose(offered)}
       >
         <span>{offered.title}</span>
         <small id="pitch-{offered.name}">{pitch(offered)}</small>
@@ -29,7 +29,7 @@ pub view Tickets() {
 pub view ChangeShow() {
   fn leave(click: PointerEvent) {
     presses.vacate(click)
-    show.leave_ring()
+    game.leave_ring()
   }
 
   <button on.click={leave(event)}>"Change show"</button>

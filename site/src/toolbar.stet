@@ -2,7 +2,7 @@
 import icons { Icon }
 import widgets/shortcuts
 import ./band
-import ./show
+import ./game
 
 pub type Command = pause | sound
 
@@ -13,14 +13,14 @@ pub live commands = [
 
 pub fn run(command: Command) {
   match command {
-    :pause => if show.phase == :paused { show.resume() } else { show.pause() }
+    :pause => if game.phase == :paused { game.resume() } else { game.pause() }
     :sound => band.toggle()
   }
 }
 
 pub view Toolbar() {
   <div class="toolbar">
-    if show.is_under_way {
+    if game.is_under_way {
       <button aria-label="Pause" title="Pause (P)" on.click={run(:pause)}>
         <Icon name={icons.pause}/>
       </button>

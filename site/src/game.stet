@@ -1,4 +1,4 @@
-// The running order of the show, and the act that is in the ring.
+// The game's phases, and the act that is in the ring.
 import ./act { Act }
 import ./band { Speaker }
 import ./controls { Grip }
@@ -23,8 +23,8 @@ var has_poster_dried = false
 // The act whose poster was last closed. It's kept until the next ride, in case that was a slip.
 var retired_act: Act? = none
 
-pub live chosen = @act.ride.show
-pub live record = records.of(@chosen)
+pub live show = @act.ride.show
+pub live record = records.of(@show)
 pub live ring_number = @act.ride.ring.number
 pub live has_poster = @retired_act is not none
 pub live is_under_way = @phase is :poised | :riding
@@ -36,17 +36,17 @@ pub live is_poster_wet = @phase == :frozen and not @has_poster_dried
 pub live is_new_record = @has_raised_record and @act.ride.tally() >= @record
 
 task keep_address {
-  restart on @ring_number, @chosen
+  restart on @ring_number, @show
 
-  venue.announce(@ring_number, @chosen)
+  venue.announce(@ring_number, @show)
 }
 
 // The understudy gives a taste of the show that's chosen.
-pub fn choose(show: Show) { @act = Act(@ring_number, show: show) }
+pub fn choose(chosen: Show) { @act = Act(@ring_number, show: chosen) }
 
 pub fn start(number: RingNumber) {
   Speaker.wake()
-  @act = Act(number, show: @chosen)
+  @act = Act(number, show: @show)
   @retired_act = none
   @has_raised_record = false
   @has_poster_dried = false
@@ -62,7 +62,7 @@ pub fn steer(grip: Grip, way: Steer) {
 // A ride that's left at the intermission has no poster.
 pub fn leave_ring() {
   if @phase == :frozen { @retired_act = @act }
-  @act = Act(@ring_number, show: @chosen)
+  @act = Act(@ring_number, show: @show)
   @phase = :waiting
 }
 
@@ -109,7 +109,7 @@ task perform {
 // The understudy starts over before giving away the best of the troupe.
 fn rehearse(ms: F64) {
   @act.advance(ms, :understudy)
-  if @act.ride.acrobats() > 2 { @act = Act(@ring_number, show: @chosen) }
+  if @act.ride.acrobats() > 2 { @act = Act(@ring_number, show: @show) }
 }
 
 fn advance(ms: F64) {
@@ -126,7 +126,7 @@ fn advance(ms: F64) {
 fn keep_record(tally: Int) {
   if tally <= @record { return }
   @has_raised_record = true
-  records.raise(@chosen, tally)
+  records.raise(@show, tally)
 }
 
 // A key that is let go in another window is never reported.
