@@ -27,6 +27,8 @@ pub type Act {
   spare_ms: F64 = 0.0,
   // The time since the ride ended. A triumph takes as long to freeze as a tumble does.
   ending_ms: F64 = 0.0,
+  // Whether this ride has beaten its show's record, for its poster to say so.
+  pub has_raised_record: Bool = false,
 }
   claim @marks.size == humps_per_lap and @behind.size == humps_in_sight
   // Only a Gala's humps are relaid, and they are for each of its ten laps.

@@ -1,6 +1,7 @@
 // The billing over the stage, and the scoreboard beside it.
 import ./billing
 import ./game
+import ./records
 
 pub view Marquee() {
   live acrobats = game.act.ride.acrobats()
@@ -26,7 +27,7 @@ pub view Scoreboard() {
       if game.show == :gala {
         <div><dt>"Pure silk"</dt><dd id="silk">{game.act.ride.silky_humps}</dd></div>
       }
-      <div><dt>"Record"</dt><dd id="record">{game.record}</dd></div>
+      <div><dt>"Record"</dt><dd id="record">{records.of(game.show)}</dd></div>
     </dl>
     <div class="wobble" role="meter" aria-label="Wobble" aria-valuenow={@wobble}>
       "Wobble"

@@ -37,7 +37,7 @@ pub view Finale() {
       <h2>
         if game.act.ride.has_triumphed() {
           "A triumph!"
-        } else if game.is_new_record {
+        } else if records.is_held_by(game.act) {
           "A new record!"
         } else {
           "What a finish!"

@@ -1,6 +1,7 @@
 // The game's phases, and the act that is in the ring.
 import ./act { Act }
 import ./band { Speaker }
+import ./clock
 import ./controls { Grip }
 import ./playbill { Show }
 import ./records
@@ -12,28 +13,20 @@ import ./venue
 // `poised` is a moment's grace before the bicycle moves, in which to find the keys.
 pub type Phase = waiting | poised | riding | paused | ending | frozen
 
-// After a stall, the ride loses time rather than leap ahead of the player.
-const longest_frame_ms = 100.0
-
 pub var phase = Phase.waiting
 pub var act = Act(venue.requested_ring(), show: venue.requested_show())
-var has_raised_record = false
 var has_poster_dried = false
 
 // The act whose poster was last closed. It's kept until the next ride, in case that was a slip.
 var retired_act: Act? = none
 
 pub live show = @act.ride.show
-pub live record = records.of(@show)
 pub live ring_number = @act.ride.ring.number
 pub live has_poster = @retired_act is not none
 pub live is_under_way = @phase is :poised | :riding
 
 // A poster is wet for a second after a ride's end opens it, and takes no press that begins then.
 pub live is_poster_wet = @phase == :frozen and not @has_poster_dried
-
-// Another tab may have gone further since this ride raised the record.
-pub live is_new_record = @has_raised_record and @act.ride.tally() >= @record
 
 task keep_address {
   restart on @ring_number, @show
@@ -48,7 +41,6 @@ pub fn start(number: RingNumber) {
   Speaker.wake()
   @act = Act(number, show: @show)
   @retired_act = none
-  @has_raised_record = false
   @has_poster_dried = false
   @phase = :poised
 }
@@ -97,13 +89,7 @@ task dry_poster {
 task perform {
   run while @phase is :waiting | :riding | :ending
 
-  var last_frame = await Window.next_frame()
-  loop {
-    now = await Window.next_frame()
-    ms = min(now - last_frame, longest_frame_ms)
-    if @phase == :waiting { rehearse(ms) } else { advance(ms) }
-    last_frame = now
-  }
+  await clock.each_frame(ms => if @phase == :waiting { rehearse(ms) } else { advance(ms) })
 }
 
 // The understudy starts over before giving away the best of the troupe.
@@ -116,17 +102,10 @@ fn advance(ms: F64) {
   before = @act.ride
   @act.advance(ms, :player(controls.steer))
   for note in score.between(before, @act.ride) { band.play(note) }
-  keep_record(@act.ride.tally())
+  if records.keep(@act.ride) { @act.has_raised_record = true }
   if @act.ride.is_over() {
     @phase = if @act.is_frozen() { :frozen } else { :ending }
   }
-}
-
-// A record is saved hump by hump, since the page may be closed before the fall.
-fn keep_record(tally: Int) {
-  if tally <= @record { return }
-  @has_raised_record = true
-  records.raise(@show, tally)
 }
 
 // A key that is let go in another window is never reported.

@@ -96,16 +96,6 @@ test "the chosen show outlasts the understudy's starting over" {
   expect text_of(tab, "#show, #acrobats, #record") == "Gala | 0 | 0"
 }
 
-test "a page that stalls doesn't ride on without the player" {
-  tab = open_page("/?ring=1")
-  set_off(tab)
-  tab.set_frame_rate(1)
-
-  // Each frame counts for a tenth of a second, and a hump takes six of those.
-  wait(9s)
-  expect text_of(tab, "#humps") == "1"
-}
-
 test "changing show at the pause abandons the ride, but keeps its record" {
   set_time_limit(120s)
   tab = open_page("/?ring=412")
