@@ -41,9 +41,9 @@ view Page() {
     <Scoreboard/>
     <Toolbar/>
     match game.phase {
-      :waiting => <Welcome/>
+      :waiting(_) => <Welcome/>
       :paused => <Intermission/>
-      :frozen => <Finale/>
+      :frozen(_) => <Finale/>
       else => {}
     }
   </main>
@@ -69,7 +69,7 @@ view Welcome() {
     </p>
     <div class="choices">
       <button class="primary" autofocus on.click={game.start(game.ring_number)}>"Ride!"</button>
-      if game.has_poster {
+      if game.has_closed_poster {
         <button on.click={game.return_to_poster()}>"See poster"</button>
       }
     </div>

@@ -5,7 +5,11 @@ import ./records
 
 pub view Marquee() {
   live acrobats = game.act.ride.acrobats()
-  live bill = if game.phase == :waiting { billing.overture } else { billing.for_tower(@acrobats) }
+  live bill = if game.phase is :waiting(_) {
+    billing.overture
+  } else {
+    billing.for_tower(@acrobats)
+  }
 
   <header class="billing" aria-live="polite">
     <p class="herald">{@bill.herald}</p>

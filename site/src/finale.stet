@@ -6,6 +6,7 @@ import ./art/poster
 import ./band
 import ./billing
 import ./game
+import ./presses
 import ./records
 import ./tickets { ChangeShow }
 import ./venue
@@ -33,7 +34,7 @@ pub view Finale() {
       role="img"
       aria-label={@wording.read_aloud()}
     ></canvas>
-    <div class="box-office" class.wet={game.is_poster_wet}>
+    <div class="box-office" class.wet={presses.is_poster_wet}>
       <h2>
         if game.act.ride.has_triumphed() {
           "A triumph!"

@@ -10,23 +10,27 @@ import ./ring { RingNumber }
 import ./score
 import ./venue
 
-// `poised` is a moment's grace before the bicycle moves, in which to find the keys.
-pub type Phase = waiting | poised | riding | paused | ending | frozen
+pub type Phase =
+  // This is the first screen, where the understudy rides. It keeps the act whose poster was just
+  // closed, in case that was a slip.
+  | waiting(closed_poster: Act?)
+  // This is a moment's grace before the bicycle moves, in which to find the keys.
+  | poised
+  | riding
+  | paused
+  // The tumble or the triumph is playing out.
+  | ending
+  // The poster is up. It's new if a ride's end opened it, and not if it was brought back.
+  | frozen(is_new: Bool)
 
-pub var phase = Phase.waiting
+pub var phase = Phase.waiting(none)
 pub var act = Act(venue.requested_ring(), show: venue.requested_show())
-var has_poster_dried = false
-
-// The act whose poster was last closed. It's kept until the next ride, in case that was a slip.
-var retired_act: Act? = none
 
 pub live show = @act.ride.show
 pub live ring_number = @act.ride.ring.number
-pub live has_poster = @retired_act is not none
+pub live has_closed_poster = @phase is :waiting(some(_))
+pub live is_poster_new = @phase is :frozen(true)
 pub live is_under_way = @phase is :poised | :riding
-
-// A poster is wet for a second after a ride's end opens it, and takes no press that begins then.
-pub live is_poster_wet = @phase == :frozen and not @has_poster_dried
 
 task keep_address {
   restart on @ring_number, @show
@@ -40,28 +44,25 @@ pub fn choose(chosen: Show) { @act = Act(@ring_number, show: chosen) }
 pub fn start(number: RingNumber) {
   Speaker.wake()
   @act = Act(number, show: @show)
-  @retired_act = none
-  @has_poster_dried = false
   @phase = :poised
 }
 
 // Whoever grabs the handlebars from the understudy means to ride.
 pub fn steer(grip: Grip, way: Steer) {
-  if @phase == :waiting { start(@ring_number) }
+  if @phase is :waiting(_) { start(@ring_number) }
   controls.hold(grip, way)
 }
 
 // A ride that's left at the intermission has no poster.
 pub fn leave_ring() {
-  if @phase == :frozen { @retired_act = @act }
+  @phase = :waiting(if @phase is :frozen(_) { @act } else { none })
   @act = Act(@ring_number, show: @show)
-  @phase = :waiting
 }
 
 pub fn return_to_poster() {
-  @act = @retired_act.take() else panic("no poster has been closed")
-  @has_poster_dried = true
-  @phase = :frozen
+  :waiting(some(closed)) = @phase else panic("no poster has been closed")
+  @act = closed
+  @phase = :frozen(is_new: false)
 }
 
 pub fn pause() {
@@ -79,17 +80,10 @@ task count_in {
   @phase = :riding
 }
 
-task dry_poster {
-  run while @is_poster_wet
-
-  await sleep(1s)
-  @has_poster_dried = true
-}
-
 task perform {
-  run while @phase is :waiting | :riding | :ending
+  run while @phase is :waiting(_) | :riding | :ending
 
-  await clock.each_frame(ms => if @phase == :waiting { rehearse(ms) } else { advance(ms) })
+  await clock.each_frame(ms => if @phase is :waiting(_) { rehearse(ms) } else { advance(ms) })
 }
 
 // The understudy starts over before giving away the best of the troupe.
@@ -104,7 +98,7 @@ fn advance(ms: F64) {
   for note in score.between(before, @act.ride) { band.play(note) }
   if records.keep(@act.ride) { @act.has_raised_record = true }
   if @act.ride.is_over() {
-    @phase = if @act.is_frozen() { :frozen } else { :ending }
+    @phase = if @act.is_frozen() { :frozen(is_new: true) } else { :ending }
   }
 }
 

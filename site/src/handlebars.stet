@@ -50,7 +50,7 @@ view Gauge() {
     <p class="cue">
       match game.phase {
         :poised => "Ready…"
-        :ending | :frozen => if game.act.ride.has_fallen() { "Timber!" } else { "Bravo!" }
+        :ending | :frozen(_) => if game.act.ride.has_fallen() { "Timber!" } else { "Bravo!" }
         else => if not @is_curtained { "{advice(@cue, @is_in_step)}" }
       }
     </p>

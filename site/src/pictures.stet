@@ -19,7 +19,7 @@ fn animate(canvas: HTMLCanvasElement, angle: Angle) {
   pen = canvas.get_context("2d") else return
   loop {
     // The poster hides the pictures, so there is no point in drawing them behind it.
-    await until game.phase != :frozen
+    await until game.phase is not :frozen(_)
     match_screen(canvas)
     match angle {
       :side => side_view.draw(pen, game.act)
