@@ -40,7 +40,7 @@ pub type Act {
 
 pub fn Act.new(number: RingNumber, show: Show = :evening) -> Act {
   marks = List.filled_by(humps_per_lap, hump => Mark { is_found: hump == 0 })
-  Act { ride: Ride(Ring(number, line_count: show.line_count), show: show), marks }
+  Act { ride: Ride(Ring(number, line_count: show.line_count()), show: show), marks }
 }
 
 pub fn Act.road(self) -> Road { Road(@behind, @ride) }

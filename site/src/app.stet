@@ -50,10 +50,9 @@ view Page() {
 }
 
 view Welcome() {
-  live goal = if game.show == :gala {
-    "turn the next hump gold"
-  } else {
-    "keep the diamond on the gold"
+  live goal = match game.show.guide {
+    :gauge => "keep the diamond on the gold"
+    :road => "turn the next hump gold"
   }
 
   <Tickets/>

@@ -28,7 +28,7 @@ pub view Scoreboard() {
     <dl>
       <div><dt>"Acrobats"</dt><dd id="acrobats">{game.act.ride.acrobats()}</dd></div>
       <div><dt>"Humps"</dt><dd id="humps">{game.act.ride.humps}</dd></div>
-      if game.show == :gala {
+      if game.show.tally == :silk {
         <div><dt>"Pure silk"</dt><dd id="silk">{game.act.ride.silky_humps}</dd></div>
       }
       <div><dt>"Record"</dt><dd id="record">{records.of(game.show)}</dd></div>

@@ -43,7 +43,7 @@ fn percent_of_gauge(miss: Int) -> F64 { 50.0 * F64(miss) / F64(worst_miss) }
 view Gauge() {
   live cue = steering.cue(game.act.ride)
   live is_in_step = game.act.ride.crossing.is_in_step()
-  live is_curtained = game.show == :gala and (@is_in_step or game.act.ride.has_triumphed())
+  live is_curtained = game.show.guide == :road and (@is_in_step or game.act.ride.has_triumphed())
 
   // What the curtain hides is left out of the page, so that a screen reader can't find it either.
   <div class="gauge" class.astray={@cue != :straight and not @is_curtained}>

@@ -1,7 +1,7 @@
 // The rules of a ride: steering, rolling, jolts, acrobats and the fall. They use whole numbers and
 // a fixed tick, so a ride goes the same way on every screen.
 import ./crossing { Crossing, Miss, catch_width, perfect }
-import ./playbill { Show, gala_laps }
+import ./playbill { Show }
 import ./ring { Length, Radius, Ring, humps_per_lap, inner_curb, rail, side }
 
 // These are the ride's own seconds, which last longer on the clock in a Matinée.
@@ -64,7 +64,10 @@ pub fn Ride.acrobats(self) -> Int {
 
 // What counts toward the show's record.
 pub fn Ride.tally(self) -> Int {
-  if @show == :gala { @silky_humps } else { @humps }
+  match @show.tally {
+    :humps => @humps
+    :silk => @silky_humps
+  }
 }
 
 pub fn Ride.has_fallen(self) -> Bool {
@@ -76,7 +79,7 @@ pub fn Ride.has_fallen(self) -> Bool {
 pub fn Ride.has_triumphed(self) -> Bool {
   claim result == (@show == :gala and @humps == 320)
 
-  @show == :gala and @acrobats() == gala_laps
+  @show.laps == @acrobats()
 }
 
 pub fn Ride.is_over(self) -> Bool { @has_fallen() or @has_triumphed() }

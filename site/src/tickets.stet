@@ -3,12 +3,6 @@ import ./game
 import ./playbill { Show }
 import ./presses
 
-table pitch(offered: Show) -> Str {
-  :matinee => "The ride in slow motion"
-  :evening => "Full speed, until you fall"
-  :gala    => "Win ten changing laps, steering by the road"
-}
-
 // These aren't radio buttons, whose arrow keys are the ones that steer.
 pub view Tickets() {
   <div class="tickets" role="group" aria-label="Show">
@@ -20,7 +14,7 @@ pub view Tickets() {
         on.click={game.choose(offered)}
       >
         <span>{offered.title}</span>
-        <small id="pitch-{offered.name}">{pitch(offered)}</small>
+        <small id="pitch-{offered.name}">{offered.pitch}</small>
       </button>
     }
   </div>
