@@ -28,7 +28,7 @@ pub type Act {
   // The time since the ride ended. A triumph takes as long to freeze as a tumble does.
   ending_ms: F64 = 0.0,
   // Whether this ride has beaten its show's record, for its poster to say so.
-  pub has_raised_record: Bool = false,
+  pub readonly has_raised_record: Bool = false,
 }
   claim @marks.size == humps_per_lap and @behind.size == humps_in_sight
   // Only a Gala's humps are relaid, and they are for each of its ten laps.
@@ -71,6 +71,8 @@ pub fn Act.figures(self) -> List<Figure> {
   standing = tower.stack(@ride, @road(), sway, @triumph())
   @tumble()?.fling(standing) else standing
 }
+
+pub fn Act.note_record(edit self) { @has_raised_record = true }
 
 pub fn Act.advance(edit self, ms: F64, rider: Rider) {
   if @ride.is_over() {

@@ -96,7 +96,7 @@ fn advance(ms: F64) {
   before = @act.ride
   @act.advance(ms, :player(controls.steer))
   for note in score.between(before, @act.ride) { band.play(note) }
-  if records.keep(@act.ride) { @act.has_raised_record = true }
+  if records.keep(@act.ride) { @act.note_record() }
   if @act.ride.is_over() {
     @phase = if @act.is_frozen() { :frozen(is_new: true) } else { :ending }
   }
