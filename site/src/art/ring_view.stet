@@ -23,35 +23,52 @@ fn wedge(from: F64, to: F64, inner: Int, outer: Int) -> List<Point> {
   angles.map(it => on_floor(it, outer)) + angles.reversed().map(it => on_floor(it, inner))
 }
 
-// What the picture shows, and where in it the act stands, at what size.
-data Staging { camera: Camera, spot: Point, angle: F64, size: F64 }
+// The picture starts this far below the middle of the ring, and is at least this large.
+const bottom = -5.8
+const least_width = 14.6
+const least_height = 12.5
+
+// What the picture shows, and where in it the act stands, at what size. The act is drawn with its
+// saddle over `spot`, so all of it is shifted back by `saddle_x`.
+data Staging { camera: Camera, dips: List<F64>, spot: Point, angle: F64, size: F64, saddle_x: F64 }
 
 fn Staging.new(act: Act, aspect: F64) -> Staging {
-  var camera = Camera(0.0, -5.8, max(12.5, 14.6 / aspect), aspect)
+  var camera = Camera(0.0, bottom, max(least_height, least_width / aspect), aspect)
   dips = act.ride.ring.dip_angles(act.ride.humps)
   hump = act.ride.humps % humps_per_lap
   angle = mix(dips[hump], dips[hump + 1], act.ride.share_of_hump())
   spot = on_floor(angle, act.ride.radius)
-
-  // A tall tower is shrunk, so that it still fits when it's on the far side.
-  size = min(1.0, (camera.top - 4.2) / (3.0 + 0.8 * act.tower_height()))
+  size = act_size(camera, act.tower_height())
+  saddle_x = act.bicycle().place(saddle).x
 
   // Near the rail a head can still reach the edge, so the camera follows everyone who has landed.
-  saddle_x = act.bicycle().place(saddle).x
   for figure in act.figures().filter(it => F64(it.story) <= act.tower_height()) {
     face = Point(facing(angle) * (figure.face().x - saddle_x), figure.face().y)
-    camera = camera.following(spot.plus(face.times(size)), 0.4 * size)
+    camera = camera.following(spot.plus(face.times(size)), head_room * size)
   }
 
-  Staging { camera, spot, angle, size }
+  Staging { camera, dips, spot, angle, size, saddle_x }
+}
+
+// At full size, a face needs this much room round it, and the act is this tall.
+const head_room = 0.4
+const lone_height = 3.0
+const height_per_story = 0.8
+
+// How far up the picture the act stands on the far side of the ring.
+const far_side = 4.2
+
+// A tall tower is shrunk, so that it still fits when it's there.
+fn act_size(camera: Camera, stories: F64) -> F64 {
+  min(1.0, (camera.top - far_side) / (lone_height + height_per_story * stories))
 }
 
 // This is 1 where the bicycle goes to the right, and -1 where it goes to the left.
 fn facing(angle: F64) -> F64 { F64(1).copysign(angle.cos()) }
 
 pub fn draw(pen: Pen, act: Act) {
-  Staging { camera, spot, angle, size } = Staging(act, aspect_of(pen))
-  dips = act.ride.ring.dip_angles(act.ride.humps)
+  staging = Staging(act, aspect_of(pen))
+  Staging { camera, dips, spot, .. } = staging
   camera.aim(pen)
   camera.band(pen, camera.bottom, camera.top, maroon)
   ink.sunburst(pen, Point(0.0, camera.top + 3.0), 2.0 * camera.height() + camera.width(), red)
@@ -60,7 +77,7 @@ pub fn draw(pen: Pen, act: Act) {
   draw_rail(pen)
   draw_floor(pen, dips)
   draw_marks(pen, act, dips)
-  draw_act(pen, act, spot, angle, size)
+  draw_act(pen, act, staging)
 }
 
 fn draw_rail(pen: Pen) {
@@ -100,13 +117,12 @@ fn draw_marks(pen: Pen, act: Act, dips: [F64]) {
 }
 
 // The bicycle turns with the ring, though never quite edge on. Its passengers face the house.
-fn draw_act(pen: Pen, act: Act, spot: Point, angle: F64, size: F64) {
-  bicycle = act.bicycle()
+fn draw_act(pen: Pen, act: Act, staging: Staging) {
+  Staging { spot, angle, size, saddle_x, .. } = staging
   heading = Point(facing(angle) * max(angle.cos().abs(), 0.3), foreshortening * angle.sin())
-  saddle_x = bicycle.place(saddle).x
   ink.placed(pen, spot, 0.0, size, () => {
     pen.transform(heading.x, heading.y, 0, 1, -saddle_x * heading.x, -saddle_x * heading.y)
-    machine.draw(pen, bicycle)
+    machine.draw(pen, act.bicycle())
   })
 
   ink.placed(pen, spot, 0.0, size, () => {

@@ -7,7 +7,7 @@ fn expect_top_head(act: Act) {
   face = act.figures()[act.ride.acrobats()].face()
   ahead = face.x - act.bicycle().place(saddle).x
   for aspect in [0.4, 1.0, 2.5] {
-    Staging { camera, spot, angle, size } = Staging(act, aspect)
+    Staging { camera, spot, angle, size, .. } = Staging(act, aspect)
     seen = spot.plus(Point(if angle.cos() < 0.0 { -ahead } else { ahead }, face.y).times(size))
     hat = 0.33 * size
     expect camera.left + hat < seen.x < camera.right - hat
